@@ -1,0 +1,90 @@
+// An auction is an opening bid and then some bursts. A burst is the few shouts that the trainee
+// hears before they have to call the position.
+import json { Json }
+import ./bidding { Bidder, Dollars, Position, Ruling, Shout }
+
+// One line of the bid book.
+pub data Line { before: Position, shout: Shout }
+
+pub fn Line.ruling(self) -> Ruling { @before.rule_on(@shout) }
+pub fn Line.after(self) -> Position { @before.after(@shout) }
+pub fn Line.is_accepted(self) -> Bool { @ruling() is :accepted(_) }
+pub fn Line.is_rejected(self) -> Bool { @ruling() is :rejected(_) }
+pub fn Line.changes_step(self) -> Bool { @after().step != @before.step }
+
+// What this line adds to the price. Only an accepted bid adds anything.
+spec fn rise(line: Line) -> Int {
+  if line.ruling() is :accepted(price) { price - line.before.price } else { 0 }
+}
+
+pub type Burst {
+  pub readonly start: Position,
+  pub readonly lines: List<Line>,
+  pub readonly end: Position,
+}
+  // Each shout is ruled on from where the last one left the auction.
+  claim every i, line in @lines {
+    line.before == if i == 0 { @start } else { @lines[i - 1].after() }
+  }
+  claim @end == if @lines.last() is some(line) { line.after() } else { @start }
+  // The price follows exactly from the accepted bids, and is held by whoever made the last one.
+  claim @end.price == @start.price + @lines.sum(rise)
+  claim @end.holder == (@lines.filter(Line.is_accepted).last()?.shout.bidder else @start.holder)
+
+pub fn Burst.new(start: Position) -> Burst { Burst { start, lines: [], end: start } }
+
+pub fn Burst.hear(edit self, shout: Shout) {
+  claim @start == old @start
+  claim @lines == old @lines + [Line { before: old @end, shout }]
+
+  @lines.push(Line { before: @end, shout })
+  @end = @end.after(shout)
+}
+
+// The moments at which an auctioneer tends to slip, and plain bidding to compare them with.
+pub type Situation = step_change | rejection | crossing | plain
+pub Situation is Json
+
+pub const hundred_thousand = 100_000
+
+// The first multiple of a hundred thousand that's above this price.
+pub fn next_hundred(price: Dollars) -> Dollars {
+  claim result % hundred_thousand == 0 and price < result <= price + hundred_thousand
+
+  (price / hundred_thousand + 1) * hundred_thousand
+}
+
+// Every moment that came up in this burst. It's read from what happened, and not from a plan.
+pub fn Burst.moments(self) -> List<Situation> {
+  claim result.has(:step_change) == any line in @lines { line.after().step != line.before.step }
+  claim result.has(:rejection) == any line in @lines { line.ruling() is :rejected(_) }
+  claim result.has(:crossing) == (@end.price / 100_000 > @start.price / 100_000)
+  claim not result.has(:plain)
+
+  var found = List<Situation>()
+  if @lines.any(Line.changes_step) { found.push(:step_change) }
+  if @lines.any(Line.is_rejected) { found.push(:rejection) }
+  if @end.price >= next_hundred(@start.price) { found.push(:crossing) }
+  found
+}
+
+// What a slip after this burst is put down to. A burst is composed to have one moment at most.
+pub fn Burst.situation(self) -> Situation { @moments().first() else :plain }
+
+pub type Auction { pub readonly opening: Position, pub readonly bursts: List<Burst> }
+  // Each burst starts where the last one ended, so the price follows from every accepted bid.
+  claim every i, burst in @bursts {
+    burst.start == if i == 0 { @opening } else { @bursts[i - 1].end }
+  }
+  claim @close().price == @opening.price + @bursts.sum(burst => burst.lines.sum(rise))
+
+pub fn Auction.new(opening: Position) -> Auction { Auction { opening, bursts: [] } }
+
+// The position once every burst has been heard.
+pub fn Auction.close(self) -> Position { @bursts.last()?.end else @opening }
+
+pub fn Auction.add_burst(edit self, shouts: [Shout]) {
+  var burst = Burst(@close())
+  for shout in shouts { burst.hear(shout) }
+  @bursts.push(burst)
+}
