@@ -1,0 +1,25 @@
+test "a price can be typed in full or in shorthand" {
+  typed =
+    each("842500", "$842,500", " 842 500 ", "842500.00", "842.5", "842.50", "842.5K", "0.8425m")
+  expect read_price(typed) == 842_500
+}
+
+test "a price over a million can be typed in thousands or in millions" {
+  expect read_price(each("1005", "1,005", "1.005", "1.005m", "1005k", "1,005,000")) == 1_005_000
+}
+
+test "what isn't a house price in whole dollars is refused" {
+  expect read_price(each("", "k", ".", "eight", "-845", "+845", "8.4.5", "845km", "845.-5")) is none
+  expect read_price(each("5", "84", "99999", "842500.50", "842.5001")) is none
+  expect read_price(each("9223372036854775807m", "99999999999999999999")) is none
+}
+
+test "every price reads back from its figures and from its shorthand" (above_least: u32) {
+  price = least_price + Int(above_least) % 9_000_000
+  expect read_price(in_figures(price)) == price
+  expect read_price("{price / 1_000}.{(price % 1_000).zero_pad(3)}") == price
+}
+
+test "nothing that's typed causes a panic" (typed: Text) {
+  expect (read_price(typed) else least_price) >= least_price
+}
