@@ -1,0 +1,104 @@
+// Builds an auction around a mix of situations.
+import random { Rng }
+import ./auction { Auction, Burst, Situation, hundred_thousand, next_hundred }
+import ./bidding { Bidder, Position, Shout }
+import ./crowd
+import ./pace { Pace }
+
+const most_drafts = 100
+
+// What a burst is meant to be.
+data Slot { situation: Situation, shouts: Int }
+
+// A draft can go astray, as when its price runs into the next hundred thousand too soon, so each is
+// checked against its plan. If they all did, the last would still be a sound auction, because its
+// rulings and its moments are read from its shouts.
+pub fn compose(mix: [Situation], pace: Pace, seed: Int) -> Auction {
+  var rng = random.new(seed), drafts = 0
+  loop {
+    slots = plan(edit rng, mix, pace)
+    auction = draft(edit rng, slots)
+    drafts += 1
+    if follows(auction, slots) or drafts == most_drafts { return auction }
+  }
+}
+
+// With only one moment to a burst, there's no doubt which moment a slip followed.
+fn follows(auction: Auction, slots: [Slot]) -> Bool {
+  auction.bursts.all(burst => burst.moments().size <= 1)
+    and auction.bursts.map(Burst.situation) == slots.map(slot => slot.situation)
+}
+
+// Spreads each situation loosely over the whole auction, after a plain burst to warm up on.
+fn plan(edit rng: Rng, mix: [Situation], pace: Pace) -> List<Slot> {
+  var timed = List<(Int, Slot)>()
+  for situation in Situation.all {
+    count = mix.count(it => it == situation)
+    for nth in 0..count {
+      time = if situation == :plain and nth == 0 {
+        -1
+      } else {
+        (nth * 100 + rng.below(100)) / count
+      }
+
+      shouts = rng.between(pace.fewest_shouts, pace.most_shouts)
+      timed.push((time, Slot { situation, shouts }))
+    }
+  }
+
+  timed.sorted_by(it => it.0).map(it => it.1)
+}
+
+fn draft(edit rng: Rng, slots: [Slot]) -> Auction {
+  var auction = Auction(Position {
+    price: rng.between(6, 9) * hundred_thousand + rng.below(7) * 10_000,
+    holder: Bidder.all[rng.below(Bidder.all.size)],
+    step: if rng.chance(0.6) { 10_000 } else { 5_000 },
+  })
+
+  for i, slot in slots {
+    before_crossing = slots[i..].find_where(it => it.situation == :crossing) else slots.size - i
+    shouts_to_fit = slots[i..i + before_crossing].sum(it => it.shouts)
+    auction.add_burst(draft_burst(edit rng, auction.close(), slot, shouts_to_fit))
+  }
+
+  auction
+}
+
+// A full price would let a trainee who missed the moment catch up, so none comes after it.
+fn draft_burst(edit rng: Rng, start: Position, slot: Slot, shouts_to_fit: Int) -> List<Shout> {
+  is_crossing = slot.situation == :crossing
+  earliest = if is_crossing and is_far_from_crossing(start) { 1 } else { 0 }
+  size = max(slot.shouts, earliest + 1)
+  moment_at = rng.between(earliest, size - 1)
+
+  var position = start, shouts = List<Shout>()
+  for i in 0..size {
+    to_fit = max(1, shouts_to_fit - i)
+    room = next_hundred(position.price) - position.price - 1
+    spare = if is_crossing { 0 } else { room - to_fit * position.step }
+    shout = if i == moment_at {
+      match slot.situation {
+        :step_change => crowd.step_request(edit rng, position, room / to_fit)
+        :rejection => crowd.bad_bid(edit rng, position)
+        :crossing => crowd.crossing_bid(edit rng, position)
+        :plain => crowd.any_bid(edit rng, position, spare)
+      }
+    } else if i > moment_at {
+      crowd.relative_bid(edit rng, position, spare)
+    } else if is_crossing and i == moment_at - 1 and is_far_from_crossing(position) {
+      crowd.knockout(edit rng, position)
+    } else {
+      crowd.any_bid(edit rng, position, spare)
+    }
+
+    position = position.after(shout)
+    shouts.push(shout)
+  }
+
+  shouts
+}
+
+fn is_far_from_crossing(position: Position) -> Bool {
+  next_hundred(position.price) - position.price > crowd.crossing_reach
+}

@@ -1,0 +1,60 @@
+import ./wording { words_of }
+
+// Two of each situation, and four spares dealt in every way that they can be.
+fn every_mix() -> List<List<Situation>> {
+  var mixes = List<List<Situation>>()
+  for a in 0..4 {
+    for b in a..4 {
+      for c in b..4 {
+        for d in c..4 {
+          mixes.push([0, 0, 1, 1, 2, 2, 3, 3, a, b, c, d].map(i => Situation.all[i]))
+        }
+      }
+    }
+  }
+
+  mixes
+}
+
+fn expect_built_around(auction: Auction, mix: [Situation], pace: Pace) {
+  expect auction.bursts.size == 12 and auction.bursts[0].moments() == []
+  for moment in [Situation.step_change, :rejection, :crossing] {
+    expect auction.bursts.count(burst => burst.moments().has(moment))
+      == mix.count(it => it == moment)
+  }
+
+  for burst in auction.bursts {
+    expect burst.moments().size <= 1
+    expect pace.fewest_shouts <= burst.lines.size <= pace.most_shouts
+    expect burst.lines.all(line => not words_of(line).chars.any(it => it.is_digit()))
+  }
+}
+
+test "every mix gets just the moments that it asks for, one to a burst" {
+  set_time_limit(120s)
+  pace = each(Pace.all)
+  for i, mix in every_mix() {
+    for seed in 0..10 {
+      expect_built_around(compose(mix, pace, i * 10 + seed), mix, pace)
+    }
+  }
+}
+
+test "any seed gives such an auction" (seed: Int, pace: Pace, choice: u8) {
+  mixes = every_mix()
+  mix = mixes[choice % mixes.size]
+  expect_built_around(compose(mix, pace, seed), mix, pace)
+}
+
+test "an auction has nods, raises, full prices and requests, and every kind of bad bid turns up" {
+  lines = [1, 2, 3, 4, 5]
+    .flat_map(seed => compose(every_mix()[14], :saturday, seed).bursts)
+    .flat_map(burst => burst.lines)
+  expect lines.any(line => line.shout.offer is :nod)
+  expect lines.any(line => line.shout.offer is :raise(_))
+  expect lines.any(line => line.shout.offer is :full_price(_))
+  expect lines.any(line => line.after().step < line.before.step)
+  expect lines.any(line => line.ruling() == :rejected(:own_bid))
+  expect lines.any(line => line.ruling() == :rejected(:too_late))
+  expect lines.any(line => line.ruling() == :rejected(:under_step))
+}
