@@ -1,0 +1,74 @@
+.lawn {
+  position: relative;
+  display: grid;
+  grid-template-rows: minmax(0, 1fr) auto;
+  height: clamp(19rem, min(56dvh, 44vw), 30rem);
+  padding: 0 8% 0.6rem;
+  overflow: hidden;
+  color: var(--ink);
+}
+
+.shouts, .crowd { position: relative; display: grid; grid-template-columns: repeat(6, minmax(0, 1fr)); }
+
+.shouts { align-content: end; gap: 0.6rem 0; margin: 0 0 0.6rem; padding: 0; list-style: none; }
+.shouts li {
+  position: relative;
+  display: flex;
+  justify-content: center;
+  margin: 0;
+  filter: drop-shadow(0 2px 4px rgb(20 40 30 / 0.35));
+}
+.shouts li::after {
+  content: "";
+  position: absolute;
+  top: calc(100% - 1px);
+  border: 0.55rem solid transparent;
+  border-top-color: #fff;
+}
+
+.bubble {
+  flex: none;
+  max-width: 17rem;
+  margin: 0;
+  padding: 0.35rem 0.9rem 0.45rem;
+  border-radius: 0.9rem;
+  background: #fff;
+  line-height: 1.15;
+  text-align: center;
+}
+.bubble small { display: block; color: #5a665f; font-size: 0.75rem; font-weight: 600; }
+.bubble q { font: 700 clamp(1.05rem, 2.2vw, 1.45rem) / 1.15 var(--font-heading); quotes: none; }
+
+.bidder {
+  display: grid;
+  grid-template-rows: clamp(6.2rem, min(23dvh, 18vw), 12.5rem) auto;
+  justify-items: center;
+}
+.name {
+  padding: 0.05rem 0.6rem;
+  border-radius: 1rem;
+  background: rgb(255 253 246 / 0.9);
+  font-size: 0.85rem;
+  font-weight: 600;
+}
+
+@media (max-width: 60rem) {
+  .lawn { padding-inline: 0.4rem; }
+  .bubble { max-width: 12rem; min-width: 100%; }
+  .name { padding-inline: 0.4rem; font-size: 0.75rem; }
+
+  /* The bubbles at the ends lean inward, and their tails stay over their bidders. */
+  .shouts .from-anh { justify-content: flex-start; }
+  .shouts .from-finn { justify-content: flex-end; }
+  .shouts li::after { left: calc(50% - 0.55rem); }
+}
+
+@media (max-width: 30rem) {
+  .shouts .from-bruce .bubble, .shouts .from-effie .bubble { max-width: 47vw; }
+}
+
+@media (prefers-reduced-motion: no-preference) {
+  .shouts li { animation: pop 140ms ease-out; transform-origin: bottom; }
+}
+
+@keyframes pop { from { opacity: 0; scale: 0.7; } }
