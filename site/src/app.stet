@@ -1,11 +1,26 @@
 import icons { Icon }
+import ./agent { Agent, RandomAgent }
+import ./rostrum/call_form
+import ./rostrum/rostrum { Rostrum }
+import ./session
 import ./welcome { Welcome }
 
+with Agent = RandomAgent {}
+
 view Page() {
-  <div class="page">
+  <div
+    class="page"
+    on.keydown={if session.current?.is_in_burst() == true { call_form.pick_by_key(event) }}
+  >
     <header class="masthead">
       <h1><Icon name={icons.gavel}/>"Calling the Next Bid"</h1>
     </header>
-    <main><Welcome/></main>
+    <main>
+      match session.current {
+        none => <Welcome/>
+        some(drill) if drill.stage is :sold => <button on.click={session.leave()}>"Sold"</button>
+        some(drill) => <Rostrum drill={drill}/>
+      }
+    </main>
   </div>
 }

@@ -2,6 +2,7 @@
 import ./lawn/lawn { Lawn }
 import ./rules/auction { Burst, Line }
 import ./rules/bidding { Position, Shout }
+import ./session
 
 fn sample_burst() -> List<Line> {
   var burst = Burst(Position { price: 835_000, holder: :dev, step: 5_000 })
@@ -12,5 +13,8 @@ fn sample_burst() -> List<Line> {
 }
 
 pub view Welcome() {
-  <div class="panel"><Lawn lot={:jacaranda} lines={sample_burst()}/></div>
+  <div class="panel">
+    <Lawn lot={:jacaranda} lines={sample_burst()}/>
+    <button class="primary" on.click={session.start(:saturday)}>"Start the auction"</button>
+  </div>
 }

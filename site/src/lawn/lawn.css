@@ -16,7 +16,7 @@
   display: flex;
   justify-content: center;
   margin: 0;
-  filter: drop-shadow(0 2px 4px rgb(20 40 30 / 0.35));
+  filter: drop-shadow(0 0 1px var(--ink)) drop-shadow(0 3px 5px rgb(20 40 30 / 0.35));
 }
 .shouts li::after {
   content: "";
@@ -40,6 +40,7 @@
 .bubble q { font: 700 clamp(1.05rem, 2.2vw, 1.45rem) / 1.15 var(--font-heading); quotes: none; }
 
 .bidder {
+  all: unset;
   display: grid;
   grid-template-rows: clamp(6.2rem, min(23dvh, 18vw), 12.5rem) auto;
   justify-items: center;
@@ -51,6 +52,9 @@
   font-size: 0.85rem;
   font-weight: 600;
 }
+.bidder:enabled { cursor: pointer; }
+.bidder:enabled:hover .name { box-shadow: 0 0 0 2px var(--ink); }
+.bidder[aria-pressed="true"] .name { background: var(--ink); color: #fff; }
 
 @media (max-width: 60rem) {
   .lawn { padding-inline: 0.4rem; }

@@ -7,7 +7,13 @@ import ./lot { Lot }
 import ./scenery { Scenery }
 
 // `lines` are the shouts that are in the air, oldest first.
-pub view Lawn(lot: Lot, lines: List<Line>) {
+pub view Lawn(
+  lot: Lot,
+  lines: List<Line>,
+  picked: Bidder? = none,
+  can_pick: Bool = false,
+  on.pick: Bidder,
+) {
   <section class="lawn" aria-label="The lawn">
     <Scenery lot={lot}/>
     <ol class="shouts" aria-label="Shouts" aria-live="polite">
@@ -23,10 +29,19 @@ pub view Lawn(lot: Lot, lines: List<Line>) {
     </ol>
     <div class="crowd">
       for bidder in Bidder.all {
-        <div class="bidder">
+        // The call form has the same choice for a keyboard, so Tab passes these by.
+        <button
+          type="button"
+          class="bidder"
+          tabindex="-1"
+          aria-label="{bidder.label}, on the lawn"
+          aria-pressed={picked == bidder}
+          disabled={not can_pick}
+          on.click={on.pick(bidder)}
+        >
           <Figure bidder={bidder} pose={pose_of(bidder, lines)}/>
           <span class="name">{bidder.label}</span>
-        </div>
+        </button>
       }
     </div>
   </section>

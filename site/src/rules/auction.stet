@@ -78,12 +78,19 @@ pub type Auction { pub readonly opening: Position, pub readonly bursts: List<Bur
   }
   claim @close().price == @opening.price + @bursts.sum(burst => burst.lines.sum(rise))
 
-pub fn Auction.new(opening: Position) -> Auction { Auction { opening, bursts: [] } }
+// What the crowd is going to shout in each burst, before any of it is ruled on.
+pub data Script { opening: Position, bursts: List<List<Shout>> }
+
+pub fn Auction.new(script: Script) -> Auction {
+  var auction = Auction { opening: script.opening, bursts: [] }
+  for shouts in script.bursts { auction.add_burst(shouts) }
+  auction
+}
 
 // The position once every burst has been heard.
 pub fn Auction.close(self) -> Position { @bursts.last()?.end else @opening }
 
-pub fn Auction.add_burst(edit self, shouts: [Shout]) {
+fn Auction.add_burst(edit self, shouts: [Shout]) {
   var burst = Burst(@close())
   for shout in shouts { burst.hear(shout) }
   @bursts.push(burst)

@@ -1,6 +1,6 @@
 // Builds an auction around a mix of situations.
 import random { Rng }
-import ./auction { Auction, Burst, Situation, hundred_thousand, next_hundred }
+import ./auction { Auction, Burst, Script, Situation, hundred_thousand, next_hundred }
 import ./bidding { Bidder, Position, Shout }
 import ./crowd
 import ./pace { Pace }
@@ -13,13 +13,13 @@ data Slot { situation: Situation, shouts: Int }
 // A draft can go astray, as when its price runs into the next hundred thousand too soon, so each is
 // checked against its plan. If they all did, the last would still be a sound auction, because its
 // rulings and its moments are read from its shouts.
-pub fn compose(mix: [Situation], pace: Pace, seed: Int) -> Auction {
+pub fn compose(mix: [Situation], pace: Pace, seed: Int) -> Script {
   var rng = random.new(seed), drafts = 0
   loop {
     slots = plan(edit rng, mix, pace)
-    auction = draft(edit rng, slots)
+    script = draft(edit rng, slots)
     drafts += 1
-    if follows(auction, slots) or drafts == most_drafts { return auction }
+    if follows(Auction(script), slots) or drafts == most_drafts { return script }
   }
 }
 
@@ -49,30 +49,36 @@ fn plan(edit rng: Rng, mix: [Situation], pace: Pace) -> List<Slot> {
   timed.sorted_by(it => it.0).map(it => it.1)
 }
 
-fn draft(edit rng: Rng, slots: [Slot]) -> Auction {
-  var auction = Auction(Position {
+fn draft(edit rng: Rng, slots: [Slot]) -> Script {
+  opening = Position {
     price: rng.between(6, 9) * hundred_thousand + rng.below(7) * 10_000,
     holder: Bidder.all[rng.below(Bidder.all.size)],
     step: if rng.chance(0.6) { 10_000 } else { 5_000 },
-  })
+  }
 
+  var position = copy opening, bursts = List<List<Shout>>()
   for i, slot in slots {
     before_crossing = slots[i..].find_where(it => it.situation == :crossing) else slots.size - i
     shouts_to_fit = slots[i..i + before_crossing].sum(it => it.shouts)
-    auction.add_burst(draft_burst(edit rng, auction.close(), slot, shouts_to_fit))
+    bursts.push(draft_burst(edit rng, edit position, slot, shouts_to_fit))
   }
 
-  auction
+  Script { opening, bursts }
 }
 
 // A full price would let a trainee who missed the moment catch up, so none comes after it.
-fn draft_burst(edit rng: Rng, start: Position, slot: Slot, shouts_to_fit: Int) -> List<Shout> {
+fn draft_burst(
+  edit rng: Rng,
+  edit position: Position,
+  slot: Slot,
+  shouts_to_fit: Int,
+) -> List<Shout> {
   is_crossing = slot.situation == :crossing
-  earliest = if is_crossing and is_far_from_crossing(start) { 1 } else { 0 }
+  earliest = if is_crossing and is_far_from_crossing(position) { 1 } else { 0 }
   size = max(slot.shouts, earliest + 1)
   moment_at = rng.between(earliest, size - 1)
 
-  var position = start, shouts = List<Shout>()
+  var shouts = List<Shout>()
   for i in 0..size {
     to_fit = max(1, shouts_to_fit - i)
     room = next_hundred(position.price) - position.price - 1

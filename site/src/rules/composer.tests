@@ -16,7 +16,8 @@ fn every_mix() -> List<List<Situation>> {
   mixes
 }
 
-fn expect_built_around(auction: Auction, mix: [Situation], pace: Pace) {
+fn expect_built_around(script: Script, mix: [Situation], pace: Pace) {
+  auction = Auction(script)
   expect auction.bursts.size == 12 and auction.bursts[0].moments() == []
   for moment in [Situation.step_change, :rejection, :crossing] {
     expect auction.bursts.count(burst => burst.moments().has(moment))
@@ -48,7 +49,7 @@ test "any seed gives such an auction" (seed: Int, pace: Pace, choice: u8) {
 
 test "an auction has nods, raises, full prices and requests, and every kind of bad bid turns up" {
   lines = [1, 2, 3, 4, 5]
-    .flat_map(seed => compose(every_mix()[14], :saturday, seed).bursts)
+    .flat_map(seed => Auction(compose(every_mix()[14], :saturday, seed)).bursts)
     .flat_map(burst => burst.lines)
   expect lines.any(line => line.shout.offer is :nod)
   expect lines.any(line => line.shout.offer is :raise(_))

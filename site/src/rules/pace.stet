@@ -3,9 +3,9 @@
 import json { Json }
 
 pub table Pace | label: Str   | fewest_shouts: Int | most_shouts: Int | shout_time: Duration {
-  learner      | "Learner"    | 1                  | 2                | 1800ms
-  saturday     | "Saturday"   | 2                  | 3                | 1900ms
-  hot          | "Hot market" | 3                  | 4                | 1200ms
+  learner      | "Learner"    | 1                  | 2                | 1200ms
+  saturday     | "Saturday"   | 2                  | 3                | 1800ms
+  hot          | "Hot market" | 3                  | 4                | 1s
 }
 
 pub Pace is Json

@@ -1,0 +1,113 @@
+// Where the trainee types the price, picks its holder and asks for the next bid.
+import ../rules/amounts { in_figures, read_price }
+import ../rules/bidding { Bidder }
+import ../rules/marking { Call }
+import ../session
+
+var price_text = ""
+pub var holder: Bidder? = none
+var ask_text = ""
+
+// Blanks are only pointed out once the trainee has tried to call with them.
+var has_tried = false
+
+fn clear() {
+  (@price_text, @holder, @ask_text, @has_tried) = ("", none, "", false)
+}
+
+pub fn pick(bidder: Bidder) {
+  @holder = bidder
+  Window.focus(if read_price(@price_text) is none { "price" } else { "ask" })
+}
+
+// No price has a letter from A to F in it, so those keys pick a bidder even inside a field.
+pub fn pick_by_key(event: KeyEvent) {
+  if event.ctrl or event.meta or event.alt { return }
+  bidder = Bidder.all.first_where(it => it.initial.equals_no_case_ascii(event.key)) else return
+  event.prevent_default()
+  pick(bidder)
+}
+
+// A call that's unfinished isn't a slip, so it just sends the focus to what's missing.
+fn submit() {
+  @has_tried = true
+  price = read_price(@price_text) else return Window.focus("price")
+  bidder = @holder else return Window.focus("holder-anh")
+  ask = read_price(@ask_text) else return Window.focus("ask")
+  send(Call { price, holder: bidder, ask })
+}
+
+fn send(attempt: Call?) {
+  session.call(attempt)
+  clear()
+  if session.current?.has_just_slipped() == false { Window.focus("price") }
+}
+
+pub view CallForm(is_open: Bool) {
+  <form aria-label="Your call" on.submit={submit()}>
+    <PriceField id="price" label="I have" text={edit @price_text} is_first={true}/>
+    <fieldset>
+      <legend>"With"</legend>
+      <div class="paddles">
+        for bidder in Bidder.all { <Paddle bidder={bidder}/> }
+      </div>
+      if @has_tried and @holder is none {
+        <small class="danger">"Pick who holds the bid."</small>
+      } else {
+        <small class="key-hint">"Press a letter, or click someone on the lawn"</small>
+      }
+    </fieldset>
+    <PriceField id="ask" label="Looking for" text={edit @ask_text} is_first={false}/>
+    <div class="buttons">
+      <button class="primary" disabled={not is_open}>"Call it"</button>
+      <button type="button" class="link" disabled={not is_open} on.click={send(none)}>
+        "I've lost it"
+      </button>
+    </div>
+  </form>
+}
+
+view Paddle(bidder: Bidder) {
+  <label class="paddle">
+    <input
+      type="radio"
+      name="holder"
+      id="holder-{bidder.name}"
+      aria-label={bidder.label}
+      checked={@holder == bidder}
+      on.change={@holder = bidder}
+      on.click={if event.click_count > 0 { pick(bidder) }}
+    />
+    <b>{bidder.initial}</b>
+    <span>{bidder.label}</span>
+  </label>
+}
+
+view PriceField(id: HtmlName, label: Str, edit text: Text, is_first: Bool) {
+  live price = read_price(@text)
+
+  <label class="price">
+    <span>{label}</span>
+    <input
+      id={id}
+      aria-label={label}
+      aria-describedby="{id}-reading"
+      aria-invalid={@has_tried and @price is none}
+      inputmode="decimal"
+      autocomplete="off"
+      autofocus={is_first}
+      value={edit @text}
+    />
+    <small id="{id}-reading" class.danger={@has_tried and @price is none}>
+      if @price is some(amount) {
+        <b>{in_figures(amount)}</b>
+      } else if @has_tried {
+        "Type a price, such as 845."
+      } else if is_first {
+        "845 means $845,000"
+      } else {
+        "The price plus one step"
+      }
+    </small>
+  </label>
+}

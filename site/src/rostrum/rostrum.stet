@@ -1,0 +1,64 @@
+// The screen for an auction that's under way.
+import ../lawn/lawn { Lawn }
+import ../rules/amounts { in_figures }
+import ../rules/auction { Line }
+import ../rules/bidding { Position }
+import ../rules/drill { Drill }
+import ../session
+import ./board { Board }
+import ./call_form { CallForm }
+
+pub view Rostrum(drill: Drill) {
+  live is_board_behind =
+    drill.board() is not none and drill.is_in_burst() and not drill.heard().is_empty()
+
+  <div class="panel">
+    <Lawn
+      lot={:jacaranda}
+      lines={in_the_air(drill)}
+      picked={call_form.holder}
+      can_pick={drill.is_in_burst()}
+      on.pick={call_form.pick(value)}
+    />
+    <Board position={drill.board()} is_behind={@is_board_behind}/>
+    <div class="desk">
+      if drill.stage is :briefing {
+        <Briefing opening={drill.auction.opening}/>
+      } else if drill.stage is :marked and drill.has_just_slipped() {
+        <p>"A slip. The true position is on the board."</p>
+        <button class="primary" autofocus on.click={session.carry_on()}>"Carry on"</button>
+      } else {
+        <p class="prompt" class.clean={drill.stage is :marked} role="status">{prompt(drill)}</p>
+        <CallForm is_open={drill.stage is :calling}/>
+      }
+    </div>
+  </div>
+}
+
+// A learner's shouts stay up until they've called. Anyone else's are gone when the next comes.
+fn in_the_air(drill: Drill) -> List<Line> {
+  if drill.pace == :learner and drill.is_in_burst() { return drill.heard() }
+  if drill.stage is :listening(_) and drill.heard().last() is some(line) { [line] } else { [] }
+}
+
+fn prompt(drill: Drill) -> Text {
+  if drill.stage is :marked and drill.board() is some(position) {
+    return "Clean call. {in_figures(position.price)} with {position.holder.label}."
+  }
+
+  if drill.stage is :calling { "Your call. Where does it stand?" } else { "Eyes on the crowd…" }
+}
+
+view Briefing(opening: Position) {
+  <div class="notice">
+    <div>
+      <h2>
+        "{opening.holder.label} opens at {in_figures(opening.price)}, in steps of {in_figures(opening.step)}."
+      </h2>
+      <p>
+        "After each burst of bids, type the price, pick who holds it, and ask for one step more."
+      </p>
+    </div>
+    <button class="primary" autofocus on.click={session.carry_on()}>"Take bids"</button>
+  </div>
+}

@@ -1,0 +1,48 @@
+// The auction that's under way, and the clock that moves it along.
+import ./agent { Agent }
+import ./rules/auction { Auction }
+import ./rules/drill { Drill }
+import ./rules/marking { Call }
+import ./rules/mix { mix_for }
+import ./rules/pace { Pace }
+import ./rules/record { Record }
+import ./rules/wording { words_of }
+
+const lead_in = 1s
+const clean_call_time = 1400ms
+const time_per_letter = 20ms
+
+pub var current: Drill? = none
+
+pub fn start(pace: Pace) {
+  @current = Drill(Auction(Agent.list_auction(mix_for(Record {}), pace)), pace)
+}
+
+pub fn leave() { @current = none }
+
+pub fn carry_on() {
+  if edit @current is some(drill) { drill.carry_on() }
+}
+
+pub fn call(attempt: Call?) {
+  if edit @current is some(drill) { _ = drill.call(attempt) }
+}
+
+// The briefing, a call and a correction each wait for the trainee, and the rest runs by itself.
+task keep_time {
+  restart on @current?.stage
+
+  drill = @current else return
+  if drill.stage is :listening(_) {
+    await sleep(time_to_hear(drill))
+    if edit @current is some(latest) { latest.hear_next() }
+  } else if drill.stage is :marked and not drill.has_just_slipped() {
+    await sleep(clean_call_time)
+    carry_on()
+  }
+}
+
+fn time_to_hear(drill: Drill) -> Duration {
+  line = drill.heard().last() else return lead_in
+  drill.pace.shout_time + time_per_letter * words_of(line).size
+}

@@ -1,0 +1,35 @@
+// What the page tests share: the hand-worked auction, and the steps that a trainee takes.
+import test_tabs { BrowserTab, becomes_true, css, open_tab }
+import ./agent { Agent }
+import ./rules/auction { Script, Situation }
+import ./rules/pace { Pace }
+import ./rules/samples { short_script }
+
+pub data SampleAgent {}
+
+pub SampleAgent is Agent {
+  fn list_auction(self, _mix: List<Situation>, _pace: Pace) -> Script { short_script() }
+}
+
+pub fn take_bids() -> BrowserTab {
+  tab = open_tab("/")
+  tab.click("Start the auction")
+  tab.click("Take bids")
+  tab
+}
+
+pub fn listen(tab: BrowserTab) {
+  expect becomes_true(20s, () => not tab.is_disabled("Call it"))
+}
+
+// Waits for the burst to end, and calls it.
+pub fn call(tab: BrowserTab, price: Str, holder: Str, ask: Str) {
+  listen(tab)
+  tab.type("I have", price)
+  tab.click(css("[name=holder][aria-label={holder}]"))
+  tab.type("Looking for", ask)
+  tab.click("Call it")
+}
+
+pub fn board(tab: BrowserTab) -> List<Text> { tab.texts(css(".board dd")) }
+pub fn shouts(tab: BrowserTab) -> List<Text> { tab.texts(css(".bubble")) }
