@@ -16,6 +16,8 @@
 }
 
 
+h2, h3 { font-family: var(--font-heading); }
+
 .page { display: grid; grid-template-columns: minmax(0, 1fr); gap: 1rem; max-width: 72rem; margin-inline: auto; padding: 0.75rem 1.25rem 3rem; }
 
 .masthead { display: flex; align-items: center; gap: 0.25rem; }
@@ -29,6 +31,23 @@
   background: var(--card);
   box-shadow: 0 6px 24px rgb(50 40 10 / 0.07);
 }
+
+.situation-step_change { --situation: light-dark(#2467b3, #82b6f2); }
+.situation-rejection { --situation: light-dark(#8a46b0, #cf9df0); }
+.situation-crossing { --situation: light-dark(#a35f00, #f0b555); }
+.situation-plain { --situation: light-dark(#5d6b63, #aab8b0); }
+
+.situation-icon {
+  display: inline-grid;
+  flex: none;
+  place-items: center;
+  width: 1.9rem;
+  height: 1.9rem;
+  border-radius: 50%;
+  background: color-mix(in srgb, var(--situation) 16%, transparent);
+  color: var(--situation);
+}
+.situation-icon svg { width: 1.05rem; height: 1.05rem; }
 
 @media (max-width: 40rem) {
   .page { gap: 0.6rem; padding: 0.5rem 0.5rem 2rem; }

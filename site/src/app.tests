@@ -90,3 +90,44 @@ test "after a slip the true position stays up, and the next call is marked from 
   call(tab, "885", "Dev", "890")
   expect tab.is_visible("Clean call. $885,000 with Dev.")
 }
+
+test "a correction names one loss, the moment before it, and every ruling in the burst" {
+  tab = take_bids()
+  call(tab, "880", "Carla", "890")
+  call(tab, "885", "Dev", "895")
+  expect tab.texts(css(".correction h2")) == ["You lost the step after a change of step."]
+  expect tab.texts(css("del")) == ["$895,000"]
+  expect tab.texts(css(".ruling")) == ["The step is now $5,000", "Accepted at $885,000"]
+  tab.click("Carry on")
+
+  call(tab, "894", "Finn", "899")
+  expect tab.texts(css(".correction h2")) == ["You lost the price after a rejected bid."]
+  expect tab.texts(css(".correction p")) == [
+    "You were $2,000 over, as if Finn's bid had counted. It was under the step.",
+    "You called $894,000 with Finn, looking for $899,000.",
+    "It's $892,000 with Effie, looking for $897,000.",
+  ]
+  expect tab.is_visible("From $885,000 with Dev, in steps of $5,000")
+  expect tab.texts(css(".ruling")) == ["Accepted at $892,000", "Rejected: under the step"]
+}
+
+test "giving up shows the true position, and clears a half-typed call" {
+  tab = take_bids()
+  listen(tab)
+  tab.type("I have", "87")
+  tab.click("I've lost it")
+  expect tab.is_visible("You lost the price in plain bidding.")
+  expect tab.is_visible("It's $880,000 with Carla, looking for $890,000.")
+  tab.click("Carry on")
+  expect tab.value("I have") == "" and tab.is_focused("I have")
+}
+
+test "holding Enter down doesn't skip the correction" {
+  tab = take_bids()
+  listen(tab)
+  for key in ["8", "7", "0", "b", "8", "8", "0"] { tab.press(key) }
+  tab.key_down("enter")
+  tab.key_repeat("enter")
+  tab.key_up("enter")
+  expect tab.is_visible("You lost the price in plain bidding.")
+}

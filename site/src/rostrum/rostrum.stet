@@ -7,6 +7,7 @@ import ../rules/drill { Drill }
 import ../session
 import ./board { Board }
 import ./call_form { CallForm }
+import ./correction { Correction }
 
 pub view Rostrum(drill: Drill) {
   live is_board_behind =
@@ -24,9 +25,10 @@ pub view Rostrum(drill: Drill) {
     <div class="desk">
       if drill.stage is :briefing {
         <Briefing opening={drill.auction.opening}/>
-      } else if drill.stage is :marked and drill.has_just_slipped() {
-        <p>"A slip. The true position is on the board."</p>
-        <button class="primary" autofocus on.click={session.carry_on()}>"Carry on"</button>
+      } else if drill.stage is :marked
+          and drill.marks.last() is some(mark)
+          and mark.loss() is some(loss) {
+        <Correction mark={mark} loss={loss} on.carry_on={session.carry_on()}/>
       } else {
         <p class="prompt" class.clean={drill.stage is :marked} role="status">{prompt(drill)}</p>
         <CallForm is_open={drill.stage is :calling}/>

@@ -1,0 +1,33 @@
+// The words and pictures that every screen uses for the same things.
+import icons { Icon }
+import ./rules/amounts { in_figures }
+import ./rules/auction { Situation }
+import ./rules/bidding { Ruling }
+import ./rules/hindsight { fault_words }
+
+// This ends a sentence such as "You lost the price…".
+pub table occasion(situation: Situation) -> Str {
+  :step_change => "after a change of step"
+  :rejection   => "after a rejected bid"
+  :crossing    => "after a new hundred thousand"
+  :plain       => "in plain bidding"
+}
+
+pub fn ruling_words(ruling: Ruling) -> Text {
+  match ruling {
+    :accepted(price) => "Accepted at {in_figures(price)}"
+    :rejected(fault) => "Rejected: {fault_words(fault)}"
+    :step_granted(step) => "The step is now {in_figures(step)}"
+  }
+}
+
+pub view SituationIcon(situation: Situation) {
+  <span class="situation-icon situation-{situation.name}">
+    match situation {
+      :step_change => <Icon name={icons.footprints}/>
+      :rejection => <Icon name={icons.ban}/>
+      :crossing => <Icon name={icons.milestone}/>
+      :plain => <Icon name={icons.gavel}/>
+    }
+  </span>
+}

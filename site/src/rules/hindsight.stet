@@ -1,0 +1,75 @@
+// Says what a slip looks like, by trying the usual mistakes to see which gives the trainee's call.
+import ./amounts { in_figures }
+import ./auction { Burst, Line, hundred_thousand }
+import ./bidding { Fault }
+import ./drill { Mark }
+import ./marking { Call }
+
+pub table fault_words(fault: Fault) -> Str {
+  :own_bid    => "against their own bid"
+  :too_late   => "no higher than the price"
+  :under_step => "under the step"
+}
+
+pub fn explain(mark: Mark) -> Text {
+  call = mark.attempt else return "You lost your place in the burst."
+  match mark.loss() {
+    none => "A clean call."
+    some(:price) => explain_price(mark.burst, call)
+    some(:bidder) => explain_bidder(mark.burst, call)
+    some(:step) => explain_step(mark.burst, call)
+  }
+}
+
+fn explain_price(burst: Burst, call: Call) -> Text {
+  over_by = call.price - burst.end.price
+  distance = "You were {in_figures(over_by.abs())} {if over_by > 0 { "over" } else { "under" }}"
+  if over_by % hundred_thousand == 0 { return "{distance}, in the wrong hundred thousand." }
+
+  for line in reverse burst.lines {
+    name = line.shout.bidder.label
+    match line.ruling() {
+      :rejected(fault) if over_by == rise_offered(line) =>
+        return "{distance}, as if {name}'s bid had counted. It was {fault_words(fault)}."
+      :step_granted(step) if over_by == step =>
+        return "{distance}, as if {name}'s request for a step had been a bid."
+      :accepted(_) if over_by == -rise_offered(line) =>
+        return "{distance}, as if you'd missed a bid from {name}."
+      else => {}
+    }
+  }
+
+  "{distance}."
+}
+
+fn rise_offered(line: Line) -> Int {
+  match line.shout.offer {
+    :nod => line.before.step
+    :raise(by) => by
+    :full_price(price) => price - line.before.price
+    :request_step(_) => 0
+  }
+}
+
+fn explain_bidder(burst: Burst, call: Call) -> Text {
+  (named, holder) = (call.holder.label, burst.end.holder.label)
+  match burst.lines.last_where(line => line.shout.bidder == call.holder)?.ruling() {
+    some(:rejected(fault)) => "{named}'s bid was {fault_words(fault)}, so it's with {holder}."
+    some(:step_granted(_)) => "{named} only asked for a step, so it's with {holder}."
+    some(:accepted(_)) => "{named} was outbid, and it's with {holder}."
+    none => "{named} didn't bid in that burst, and it's with {holder}."
+  }
+}
+
+fn explain_step(burst: Burst, call: Call) -> Text {
+  (added, step) = (call.ask - call.price, in_figures(burst.end.step))
+  if added == burst.start.step {
+    return "You kept the old step of {in_figures(added)}. It's now {step}."
+  }
+
+  if added <= 0 {
+    return "The next bid has to be one step above the price, and the step is {step}."
+  }
+
+  "You asked for {in_figures(added)} more, but the step is {step}."
+}

@@ -1,0 +1,35 @@
+import ./bidding { Bidder }
+import ./samples { short_auction }
+
+fn explained(burst: Int, price: Int, holder: Bidder, ask: Int) -> Text {
+  explain(Mark { burst: short_auction().bursts[burst], attempt: Call { price, holder, ask } })
+}
+
+test "a wrong price is traced to the shout that would account for it" {
+  expect explained(0, 870_000, :bruce, 880_000)
+    == "You were $10,000 under, as if you'd missed a bid from Carla."
+  expect explained(1, 890_000, :dev, 895_000)
+    == "You were $5,000 over, as if Dev's request for a step had been a bid."
+  expect explained(2, 894_000, :finn, 899_000)
+    == "You were $2,000 over, as if Finn's bid had counted. It was under the step."
+  expect explained(3, 802_000, :bruce, 807_000)
+    == "You were $100,000 under, in the wrong hundred thousand."
+  expect explained(3, 903_000, :bruce, 908_000) == "You were $1,000 over."
+}
+
+test "a wrong bidder is told apart by what they last did" {
+  expect explained(2, 892_000, :finn, 897_000)
+    == "Finn's bid was under the step, so it's with Effie."
+  expect explained(0, 880_000, :bruce, 890_000) == "Bruce was outbid, and it's with Carla."
+  expect explained(0, 880_000, :finn, 890_000)
+    == "Finn didn't bid in that burst, and it's with Carla."
+}
+
+test "a wrong ask is given as the step that it implies" {
+  expect explained(1, 885_000, :dev, 895_000)
+    == "You kept the old step of $10,000. It's now $5,000."
+  expect explained(2, 892_000, :effie, 894_000)
+    == "You asked for $2,000 more, but the step is $5,000."
+  expect explained(2, 892_000, :effie, 892_000)
+    == "The next bid has to be one step above the price, and the step is $5,000."
+}
