@@ -20,6 +20,8 @@ h2, h3 { font-family: var(--font-heading); }
 
 .page { display: grid; grid-template-columns: minmax(0, 1fr); gap: 1rem; max-width: 72rem; margin-inline: auto; padding: 0.75rem 1.25rem 3rem; }
 
+main { display: grid; grid-template-columns: minmax(0, 1fr); gap: 1.5rem; outline: none; }
+
 .masthead { display: flex; align-items: center; gap: 0.25rem; }
 .masthead h1 { display: flex; align-items: center; gap: 0.5rem; margin: 0 auto 0 0; font-size: 1.4rem; }
 .masthead h1 svg { color: var(--slip); }
@@ -31,6 +33,11 @@ h2, h3 { font-family: var(--font-heading); }
   background: var(--card);
   box-shadow: 0 6px 24px rgb(50 40 10 / 0.07);
 }
+
+/* A heading and its text, beside the controls that start an auction. */
+.lead { display: grid; grid-template-columns: repeat(auto-fit, minmax(min(26rem, 100%), 1fr)); align-items: center; gap: 1rem 2.5rem; padding: 1.5rem; }
+.lead h2 { margin: 0 0 0.5rem; font-size: clamp(1.4rem, 3vw, 1.9rem); line-height: 1.15; }
+.lead p { margin: 0; color: var(--muted-foreground); }
 
 .situation-step_change { --situation: light-dark(#2467b3, #82b6f2); }
 .situation-rejection { --situation: light-dark(#8a46b0, #cf9df0); }
@@ -52,4 +59,5 @@ h2, h3 { font-family: var(--font-heading); }
 @media (max-width: 40rem) {
   .page { gap: 0.6rem; padding: 0.5rem 0.5rem 2rem; }
   .masthead h1 { font-size: 1.1rem; }
+  .lead { padding: 1rem 0.75rem; }
 }

@@ -1,4 +1,5 @@
 import icons { Icon }
+import widgets/dialog
 import ./agent { Agent, RandomAgent }
 import ./rostrum/call_form
 import ./rostrum/rostrum { Rostrum }
@@ -22,5 +23,6 @@ view Page() {
         some(drill) => <Rostrum drill={drill}/>
       }
     </main>
+    <dialog.ConfirmDialog/>
   </div>
 }

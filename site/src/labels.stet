@@ -5,6 +5,13 @@ import ./rules/auction { Situation }
 import ./rules/bidding { Ruling }
 import ./rules/hindsight { fault_words }
 
+pub table title(situation: Situation) -> Str {
+  :step_change => "Change of step"
+  :rejection   => "Rejected bid"
+  :crossing    => "New hundred thousand"
+  :plain       => "Plain bidding"
+}
+
 // This ends a sentence such as "You lost the price…".
 pub table occasion(situation: Situation) -> Str {
   :step_change => "after a change of step"

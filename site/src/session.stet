@@ -4,9 +4,8 @@ import ./rules/auction { Auction }
 import ./rules/drill { Drill }
 import ./rules/marking { Call }
 import ./rules/mix { mix_for }
-import ./rules/pace { Pace }
-import ./rules/record { Record }
 import ./rules/wording { words_of }
+import ./saved
 
 const lead_in = 1s
 const clean_call_time = 1400ms
@@ -14,8 +13,9 @@ const time_per_letter = 20ms
 
 pub var current: Drill? = none
 
-pub fn start(pace: Pace) {
-  @current = Drill(Auction(Agent.list_auction(mix_for(Record {}), pace)), pace)
+pub fn start() {
+  script = Agent.list_auction(mix_for(saved.record), saved.pace)
+  @current = Drill(Auction(script), saved.pace)
 }
 
 pub fn leave() { @current = none }
@@ -24,8 +24,9 @@ pub fn carry_on() {
   if edit @current is some(drill) { drill.carry_on() }
 }
 
+// Each call is saved as it's marked, so an auction that's left halfway still counts.
 pub fn call(attempt: Call?) {
-  if edit @current is some(drill) { _ = drill.call(attempt) }
+  if edit @current is some(drill) and drill.call(attempt) is some(outcome) { saved.note(outcome) }
 }
 
 // The briefing, a call and a correction each wait for the trainee, and the rest runs by itself.

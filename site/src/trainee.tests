@@ -1,5 +1,5 @@
 // What the page tests share: the hand-worked auction, and the steps that a trainee takes.
-import test_tabs { BrowserTab, becomes_true, css, open_tab }
+import test_tabs { BrowserTab, becomes_true, css, open_tab, wait }
 import ./agent { Agent }
 import ./rules/auction { Script, Situation }
 import ./rules/pace { Pace }
@@ -11,8 +11,9 @@ pub SampleAgent is Agent {
   fn list_auction(self, _mix: List<Situation>, _pace: Pace) -> Script { short_script() }
 }
 
-pub fn take_bids() -> BrowserTab {
+pub fn take_bids(pace: Str = "Saturday") -> BrowserTab {
   tab = open_tab("/")
+  tab.click(pace)
   tab.click("Start the auction")
   tab.click("Take bids")
   tab
@@ -33,3 +34,14 @@ pub fn call(tab: BrowserTab, price: Str, holder: Str, ask: Str) {
 
 pub fn board(tab: BrowserTab) -> List<Text> { tab.texts(css(".board dd")) }
 pub fn shouts(tab: BrowserTab) -> List<Text> { tab.texts(css(".bubble")) }
+
+// Calls the whole sample auction, losing the step in its second burst and the bidder in its third.
+pub fn call_with_two_slips(tab: BrowserTab) {
+  call(tab, "880", "Carla", "890")
+  call(tab, "885", "Dev", "895")
+  tab.click("Carry on")
+  call(tab, "892", "Finn", "897")
+  tab.click("Carry on")
+  call(tab, "902", "Bruce", "907")
+  wait(2s)
+}

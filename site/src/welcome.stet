@@ -2,7 +2,9 @@
 import ./lawn/lawn { Lawn }
 import ./rules/auction { Burst, Line }
 import ./rules/bidding { Position, Shout }
-import ./session
+import ./report/weak_spots { WeakSpots }
+import ./saved
+import ./starter { Starter }
 
 fn sample_burst() -> List<Line> {
   var burst = Burst(Position { price: 835_000, holder: :dev, step: 5_000 })
@@ -15,6 +17,16 @@ fn sample_burst() -> List<Line> {
 pub view Welcome() {
   <div class="panel">
     <Lawn lot={:jacaranda} lines={sample_burst()}/>
-    <button class="primary" on.click={session.start(:saturday)}>"Start the auction"</button>
+    <div class="lead">
+      <div>
+        <h2>"You're the auctioneer. Can you keep the price?"</h2>
+        <p>
+          "The crowd bids in bursts. After each one, type the standing price, pick who holds it and "
+          "ask for the next bid. An auction is twelve bursts, and takes about three minutes."
+        </p>
+      </div>
+      <Starter label="Start the auction"/>
+    </div>
   </div>
+  <WeakSpots record={saved.record}/>
 }

@@ -37,6 +37,8 @@
   text-align: center;
 }
 .bubble small { display: block; color: #5a665f; font-size: 0.75rem; font-weight: 600; }
+.bubble .ruling { margin-top: 0.15rem; color: #2467b3; }
+.bubble .rejected { color: var(--auction-red); }
 .bubble q { font: 700 clamp(1.05rem, 2.2vw, 1.45rem) / 1.15 var(--font-heading); quotes: none; }
 
 .bidder {

@@ -1,4 +1,5 @@
 // The view from the rostrum: the house, the crowd, and what they're shouting.
+import ../labels { ruling_words }
 import ../rules/auction { Line }
 import ../rules/bidding { Bidder }
 import ../rules/wording { words_of }
@@ -10,6 +11,7 @@ import ./scenery { Scenery }
 pub view Lawn(
   lot: Lot,
   lines: List<Line>,
+  shows_rulings: Bool = false,
   picked: Bidder? = none,
   can_pick: Bool = false,
   on.pick: Bidder,
@@ -23,7 +25,15 @@ pub view Lawn(
           style.grid-column={Int(line.shout.bidder) + 1}
           style.grid-row={(lines.find(line) else 0) + 1}
         >
-          <p class="bubble"><small>"{line.shout.bidder.label} "</small><q>{words_of(line)}</q></p>
+          <p class="bubble">
+            <small>"{line.shout.bidder.label} "</small>
+            <q>{words_of(line)}</q>
+            if shows_rulings and not line.is_accepted() {
+              <small class="ruling" class.rejected={line.is_rejected()}>
+                " {ruling_words(line.ruling())}"
+              </small>
+            }
+          </p>
         </li>
       }
     </ol>

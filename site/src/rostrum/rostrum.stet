@@ -17,6 +17,7 @@ pub view Rostrum(drill: Drill) {
     <Lawn
       lot={:jacaranda}
       lines={in_the_air(drill)}
+      shows_rulings={drill.pace == :learner}
       picked={call_form.holder}
       can_pick={drill.is_in_burst()}
       on.pick={call_form.pick(value)}

@@ -1,0 +1,95 @@
+// The trainee's record in each situation, and what the next auction will make of it.
+import widgets/dialog
+import ../labels { SituationIcon, occasion, title }
+import ../rules/auction { Situation }
+import ../rules/marking { Loss }
+import ../rules/mix { burst_count, mix_for }
+import ../rules/record { Record, calls_kept }
+import ../saved
+
+table description(situation: Situation) -> Str {
+  :step_change => "“Will you take twos?” The price stays, and the next ask moves."
+  :rejection   => "A bid that's late, too small or from the holder changes nothing."
+  :crossing    => "“Another five” on $897,000, and the eights become nines."
+  :plain       => "Nods, raises and full prices, to compare the rest with."
+}
+
+action clear_record() {
+  skip if running
+
+  detail = "Your slips are forgotten, and the next auction has an even mix."
+  if await dialog.confirm(
+    "Clear your record?",
+    detail: detail,
+    accept: "Clear it",
+    is_destructive: true,
+  ) {
+    saved.clear_record()
+  }
+}
+
+pub view WeakSpots(record: Record) {
+  live mix = mix_for(record)
+
+  <section class="weak-spots" aria-label="Where you slip">
+    <header>
+      <div>
+        <h2>"Where you slip"</h2>
+        <p class="finding">{finding(record)}</p>
+      </div>
+      if not record.outcomes.is_empty() {
+        <button class="ghost small" on.click={clear_record()}>"Clear my record"</button>
+      }
+    </header>
+    <ul class="cards">
+      for situation in Situation.all {
+        <Card record={record} situation={situation} bursts={@mix.count(it => it == situation)}/>
+      }
+    </ul>
+  </section>
+}
+
+fn finding(record: Record) -> Text {
+  if record.outcomes.is_empty() {
+    return "Call an auction to find out. The next one is built around the moments that trip you."
+  }
+
+  weakest = record.weakest()
+  if weakest.is_empty() {
+    return "No slips in your latest calls, so the next auction is an even mix."
+  }
+
+  if weakest.size == Situation.all.size { return "You slip as often at one moment as at another." }
+  "You slip most often {weakest.map(it => "{occasion(it)}").join(", and ")}."
+}
+
+view Card(record: Record, situation: Situation, bursts: Int) {
+  live tally = record.tally(situation)
+  live is_weakest = record.weakest().has(situation)
+
+  <li class="panel situation-{situation.name}" class.weakest={@is_weakest}>
+    <h3><SituationIcon situation={situation}/>{title(situation)}</h3>
+    if @tally.calls == 0 {
+      <p class="muted">{description(situation)}</p>
+    } else {
+      <p class="rate">
+        <b>"{@tally.percent()}%"</b>
+        " {@tally.slips.with_noun("slip", "slips")} in {@tally.calls.with_noun("call", "calls")}"
+      </p>
+      <div class="calls" role="img" aria-label="Your last {calls_kept} calls at most, oldest first">
+        for i, call in record.calls_in(situation) key i {
+          <i class.slip={call.loss is not none}></i>
+        }
+      </div>
+      <p class="losses">{losses(record, situation)}</p>
+    }
+    <p class="share">"Next auction: "<b>"{bursts} of {burst_count} bursts"</b></p>
+  </li>
+}
+
+fn losses(record: Record, situation: Situation) -> Text {
+  counts = Loss.all
+    .filter(loss => record.losses(situation, loss) > 0)
+    .map(loss => "{loss.name} {record.losses(situation, loss)}")
+  if counts.is_empty() { "Nothing lost" } else { "Lost: {counts.join(", ")}" }
+}

@@ -1,0 +1,14 @@
+// What the browser keeps between visits.
+import storage
+import ./rules/pace { Pace }
+import ./rules/record { Outcome, Record }
+
+live record_slot = storage.slot("record", Record {})
+live pace_slot = storage.slot("pace", Pace.learner)
+
+pub live record = @record_slot.value
+pub live pace = @pace_slot.value
+
+pub fn note(outcome: Outcome) { @record_slot.change(it => it.note(outcome)) }
+pub fn clear_record() { @record_slot.set(Record {}) }
+pub fn choose_pace(chosen: Pace) { @pace_slot.set(chosen) }

@@ -1,0 +1,20 @@
+.starter { display: grid; gap: 0.6rem; }
+
+fieldset { display: grid; grid-template-columns: repeat(3, minmax(0, 1fr)); gap: 0.4rem; min-width: 0; margin: 0; padding: 0; border: 0; }
+
+label {
+  position: relative;
+  display: block;
+  padding: 0.5rem 0.65rem;
+  border: 1px solid var(--input);
+  border-radius: var(--radius);
+  line-height: 1.25;
+}
+label:hover { background: var(--muted); }
+label:has(:checked) { border-color: var(--primary-text); background: color-mix(in srgb, var(--primary) 12%, transparent); box-shadow: 0 0 0 1px var(--primary-text); }
+label:has(:focus-visible) { outline: 2px solid var(--ring); outline-offset: 3px; }
+
+input { position: absolute; inset: 0; width: 100%; height: 100%; margin: 0; opacity: 0; cursor: pointer; }
+small { display: block; color: var(--muted-foreground); font-size: 0.78rem; }
+
+button { width: 100%; height: 3.25rem; font-size: 1.1rem; }

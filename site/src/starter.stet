@@ -1,0 +1,32 @@
+// The choice of pace, and the button that starts an auction.
+import ./rules/pace { Pace }
+import ./saved
+import ./session
+
+table description(pace: Pace) -> Str {
+  :learner  => "Bids and rulings stay up"
+  :saturday => "2 or 3 shouts, from memory"
+  :hot      => "3 or 4 shouts, and fast"
+}
+
+pub view Starter(label: Str) {
+  <div class="starter">
+    <fieldset aria-label="Pace">
+      for pace in Pace.all {
+        <label>
+          <input
+            type="radio"
+            name="pace"
+            aria-label={pace.label}
+            aria-describedby="pace-{pace.name}"
+            checked={saved.pace == pace}
+            on.change={saved.choose_pace(pace)}
+          />
+          <b>{pace.label}</b>
+          <small id="pace-{pace.name}">{description(pace)}</small>
+        </label>
+      }
+    </fieldset>
+    <button class="primary" on.click={session.start()}>{label}</button>
+  </div>
+}
