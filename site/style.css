@@ -36,7 +36,7 @@ main { display: grid; grid-template-columns: minmax(0, 1fr); gap: 1.5rem; outlin
 
 /* A heading and its text, beside the controls that start an auction. */
 .lead { display: grid; grid-template-columns: repeat(auto-fit, minmax(min(26rem, 100%), 1fr)); align-items: center; gap: 1rem 2.5rem; padding: 1.5rem; }
-.lead h2 { margin: 0 0 0.5rem; font-size: clamp(1.4rem, 3vw, 1.9rem); line-height: 1.15; }
+.lead h2 { margin: 0 0 0.5rem; font-size: clamp(1.4rem, 3vw, 1.9rem); line-height: 1.15; outline: none; }
 .lead p { margin: 0; color: var(--muted-foreground); }
 
 .situation-step_change { --situation: light-dark(#2467b3, #82b6f2); }

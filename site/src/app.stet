@@ -4,12 +4,14 @@ import ./agent { Agent, RandomAgent }
 import ./rostrum/call_form
 import ./rostrum/rostrum { Rostrum }
 import ./session
+import ./sold { Sold }
 import ./welcome { Welcome }
 
 with Agent = RandomAgent {}
 
 view Page() {
   <div
+    id="top"
     class="page"
     on.keydown={if session.current?.is_in_burst() == true { call_form.pick_by_key(event) }}
   >
@@ -19,7 +21,7 @@ view Page() {
     <main>
       match session.current {
         none => <Welcome/>
-        some(drill) if drill.stage is :sold => <button on.click={session.leave()}>"Sold"</button>
+        some(drill) if drill.stage is :sold => <Sold drill={drill}/>
         some(drill) => <Rostrum drill={drill}/>
       }
     </main>

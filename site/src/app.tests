@@ -1,206 +1,10 @@
-import test_tabs { css, open_tab, wait }
-import ./rules/auction { Situation }
-import ./trainee { SampleAgent, board, call, call_with_two_slips, listen, shouts, take_bids }
+import test_tabs { css, open_tab }
 
-with test_tabs, Agent = SampleAgent {}
+with test_tabs
 
 test "the first screen shows the crowd in full cry" {
   tab = open_tab("/")
   expect tab.texts(css(".crowd .name")) == ["Anh", "Bruce", "Carla", "Dev", "Effie", "Finn"]
   expect tab.texts(css(".bubble q")) == ["Five more!", "Eight forty-five!", "Can we go in twos?"]
   expect tab.count(css(".figure.bidding")) == 2 and tab.count(css(".figure.effie.asking")) == 1
-}
-
-test "the opening bid waits on the board until the trainee is ready" {
-  tab = open_tab("/")
-  tab.click("Start the auction")
-  wait(1m)
-  expect tab.is_visible("Anh opens at $860,000, in steps of $10,000.")
-  expect board(tab) == ["$860,000", "Anh", "$10,000", "$870,000"]
-  expect shouts(tab) == []
-}
-
-test "shouts come one at a time, and then the trainee calls from memory" {
-  tab = take_bids()
-  wait(1100ms)
-  expect shouts(tab) == ["Bruce Yes!"] and tab.is_disabled("Call it")
-  wait(2s)
-  expect shouts(tab) == ["Carla Another ten!"] and tab.is_disabled("I've lost it")
-  listen(tab)
-  expect shouts(tab) == [] and board(tab) == ["?", "?", "?", "?"]
-}
-
-test "a clean call is confirmed, and the next burst follows by itself" {
-  tab = take_bids()
-  call(tab, "880", "Carla", "890")
-  expect tab.is_visible("Clean call. $880,000 with Carla.")
-  expect board(tab) == ["$880,000", "Carla", "$10,000", "$890,000"]
-  expect tab.value("I have") == ""
-    and tab.value("Looking for") == ""
-    and not tab.is_checked("Carla")
-  wait(2500ms)
-  expect shouts(tab) == ["Dev Can we go in fives?"]
-}
-
-test "a whole call can be made from the keyboard" {
-  tab = take_bids()
-  listen(tab)
-  for key in ["8", "8", "0", "c", "8", "9", "0"] { tab.press(key) }
-  expect tab.texts(css("form small b")) == ["$880,000", "$890,000"] and tab.is_checked("Carla")
-  tab.press("enter")
-  expect tab.is_visible("Clean call. $880,000 with Carla.") and tab.is_focused("I have")
-}
-
-test "a bidder can be picked on the lawn" {
-  tab = take_bids()
-  tab.click("Effie, on the lawn")
-  expect tab.is_checked("Effie") and tab.is_focused("I have")
-}
-
-test "an unfinished call isn't a slip, and the page says what's missing" {
-  tab = take_bids()
-  listen(tab)
-  tab.type("I have", "88o")
-  tab.click("Call it")
-  expect tab.count(css("small.danger")) == 3 and tab.is_focused("I have")
-  tab.type("I have", "880")
-  tab.press("enter")
-  expect tab.is_visible("Pick who holds the bid.") and tab.is_focused("Anh")
-  tab.press("c")
-  tab.type("Looking for", "$890,000")
-  tab.press("enter")
-  expect tab.is_visible("Clean call. $880,000 with Carla.")
-}
-
-test "Enter during a burst doesn't send a call or lose what's typed" {
-  tab = take_bids()
-  for key in ["8", "7", "0", "b", "8", "8", "0", "enter"] { tab.press(key) }
-  listen(tab)
-  expect tab.value("I have") == "870" and tab.is_visible("Your call. Where does it stand?")
-}
-
-test "after a slip the true position stays up, and the next call is marked from it" {
-  tab = take_bids()
-  call(tab, "870", "Bruce", "880")
-  wait(1m)
-  expect board(tab) == ["$880,000", "Carla", "$10,000", "$890,000"]
-  tab.press("enter")
-  listen(tab)
-  expect board(tab) == ["$880,000", "Carla", "$10,000", "$890,000"]
-  expect tab.texts(css(".board dt")) == ["Price was", "Holder was", "Step was", "Was asking"]
-  call(tab, "885", "Dev", "890")
-  expect tab.is_visible("Clean call. $885,000 with Dev.")
-}
-
-test "a correction names one loss, the moment before it, and every ruling in the burst" {
-  tab = take_bids()
-  call(tab, "880", "Carla", "890")
-  call(tab, "885", "Dev", "895")
-  expect tab.texts(css(".correction h2")) == ["You lost the step after a change of step."]
-  expect tab.texts(css("del")) == ["$895,000"]
-  expect tab.texts(css(".ruling")) == ["The step is now $5,000", "Accepted at $885,000"]
-  tab.click("Carry on")
-
-  call(tab, "894", "Finn", "899")
-  expect tab.texts(css(".correction h2")) == ["You lost the price after a rejected bid."]
-  expect tab.texts(css(".correction p")) == [
-    "You were $2,000 over, as if Finn's bid had counted. It was under the step.",
-    "You called $894,000 with Finn, looking for $899,000.",
-    "It's $892,000 with Effie, looking for $897,000.",
-  ]
-  expect tab.is_visible("From $885,000 with Dev, in steps of $5,000")
-  expect tab.texts(css(".ruling")) == ["Accepted at $892,000", "Rejected: under the step"]
-}
-
-test "giving up shows the true position, and clears a half-typed call" {
-  tab = take_bids()
-  listen(tab)
-  tab.type("I have", "87")
-  tab.click("I've lost it")
-  expect tab.is_visible("You lost the price in plain bidding.")
-  expect tab.is_visible("It's $880,000 with Carla, looking for $890,000.")
-  tab.click("Carry on")
-  expect tab.value("I have") == "" and tab.is_focused("I have")
-}
-
-test "holding Enter down doesn't skip the correction" {
-  tab = take_bids()
-  listen(tab)
-  for key in ["8", "7", "0", "b", "8", "8", "0"] { tab.press(key) }
-  tab.key_down("enter")
-  tab.key_repeat("enter")
-  tab.key_up("enter")
-  expect tab.is_visible("You lost the price in plain bidding.")
-}
-
-test "a learner keeps the board and the shouts, and is told which aren't accepted" {
-  tab = take_bids(pace: "Learner")
-  call(tab, "880", "Carla", "890")
-  listen(tab)
-  expect shouts(tab) == ["Dev Can we go in fives? The step is now $5,000", "Dev Five more!"]
-  expect board(tab) == ["$880,000", "Carla", "$10,000", "$890,000"]
-  call(tab, "885", "Dev", "890")
-  listen(tab)
-  expect shouts(tab) == ["Effie Eight ninety-two!", "Finn Two more! Rejected: under the step"]
-}
-
-test "slips are put down to their moments, outlast a reload, and shape the next auction" {
-  tab = take_bids()
-  call_with_two_slips(tab)
-  tab.reload()
-  expect tab.is_checked("Saturday")
-  expect tab.texts(css(".finding"))
-    == ["You slip most often after a change of step, and after a rejected bid."]
-  expect tab.texts(css(".weakest h3")) == ["Change of step", "Rejected bid"]
-  expect tab.texts(css(".losses"))
-    == ["Lost: step 1", "Lost: bidder 1", "Nothing lost", "Nothing lost"]
-  expect tab.texts(css(".share b")) == [4, 4, 2, 2].map(n => "{n} of 12 bursts")
-
-  tab.click("Start the auction")
-  asked = Agent.list_auction.calls[1].args
-  expect Situation.all.map(situation => asked.mix.count(it => it == situation)) == [4, 4, 2, 2]
-  expect asked.pace == :saturday
-}
-
-test "the record shows each situation's rate, and its calls in order" {
-  tab = open_tab("/")
-  tab.store(
-    :local,
-    "record",
-    `{"outcomes":[{"situation":"crossing","loss":"price"},{"situation":"plain"},{"situation":"crossing"},{"situation":"crossing","loss":"step"}]}`,
-  )
-  expect tab.texts(css(".rate")) == ["67% 2 slips in 3 calls", "0% 0 slips in 1 call"]
-  expect tab.texts(css(".losses")) == ["Lost: price 1, step 1", "Nothing lost"]
-  expect tab.count(css(".situation-crossing .calls i.slip + i:not(.slip) + i.slip")) == 1
-  expect tab.is_visible("You slip most often after a new hundred thousand.")
-}
-
-test "the record is cleared only once that's confirmed" {
-  tab = take_bids()
-  call(tab, "870", "Bruce", "880")
-  tab.reload()
-  tab.click("Clear my record")
-  tab.click("Cancel")
-  expect tab.texts(css(".rate")) == ["100% 1 slip in 1 call"]
-  tab.click("Clear my record")
-  tab.click("Clear it")
-  expect tab.texts(css(".rate")) == []
-  expect tab.texts(css(".share b")) == List.filled(4, "3 of 12 bursts")
-}
-
-test "two tabs that are calling at the same time both add to the record" {
-  (first, second) = (take_bids(), take_bids())
-  call(first, "870", "Bruce", "880")
-  call(second, "880", "Carla", "890")
-  first.reload()
-  expect first.texts(css(".rate")) == ["50% 1 slip in 2 calls"]
-}
-
-test "a record that can't be read doesn't stop an auction" {
-  tab = open_tab("/")
-  tab.store(:local, "record", `{"outcomes":[{"situation":"thunderstorm"}]}`)
-  tab.click("Start the auction")
-  tab.click("Take bids")
-  call(tab, "880", "Carla", "890")
-  expect tab.is_visible("Clean call. $880,000 with Carla.")
 }

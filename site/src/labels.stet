@@ -28,6 +28,12 @@ pub fn ruling_words(ruling: Ruling) -> Text {
   }
 }
 
+// Joins phrases as in "this, that and the other".
+pub fn listed(phrases: [Text]) -> Text {
+  if phrases.size < 2 { return phrases.join("") }
+  "{phrases[..phrases.size - 1].join(", ")} and {phrases[phrases.size - 1]}"
+}
+
 pub view SituationIcon(situation: Situation) {
   <span class="situation-icon situation-{situation.name}">
     match situation {

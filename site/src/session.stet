@@ -1,5 +1,6 @@
 // The auction that's under way, and the clock that moves it along.
 import ./agent { Agent }
+import ./lawn/lot { Lot }
 import ./rules/auction { Auction }
 import ./rules/drill { Drill }
 import ./rules/marking { Call }
@@ -12,10 +13,14 @@ const clean_call_time = 1400ms
 const time_per_letter = 20ms
 
 pub var current: Drill? = none
+pub var lot = Lot.all[Random.below(Lot.all.size)]
 
 pub fn start() {
+  // A house that has just been sold isn't put up again.
+  if @current is not none { @lot = Lot.all[(Int(@lot) + 1) % Lot.all.size] }
   script = Agent.list_auction(mix_for(saved.record), saved.pace)
   @current = Drill(Auction(script), saved.pace)
+  Window.scroll_to("top")
 }
 
 pub fn leave() { @current = none }

@@ -4,6 +4,7 @@ import ./rules/auction { Burst, Line }
 import ./rules/bidding { Position, Shout }
 import ./report/weak_spots { WeakSpots }
 import ./saved
+import ./session
 import ./starter { Starter }
 
 fn sample_burst() -> List<Line> {
@@ -16,7 +17,7 @@ fn sample_burst() -> List<Line> {
 
 pub view Welcome() {
   <div class="panel">
-    <Lawn lot={:jacaranda} lines={sample_burst()}/>
+    <Lawn lot={session.lot} lines={sample_burst()}/>
     <div class="lead">
       <div>
         <h2>"You're the auctioneer. Can you keep the price?"</h2>

@@ -8,6 +8,25 @@
   color: var(--ink);
 }
 
+.address, .sticker { position: absolute; margin: 0; }
+.address { top: 0.6rem; left: 0.6rem; padding: 0.15rem 0.65rem; border-radius: 1rem; background: rgb(255 253 246 / 0.9); font-size: 0.8rem; font-weight: 600; }
+.sticker {
+  top: 20%;
+  left: 50%;
+  padding: 0.05em 0.55em;
+  border: 0.08em solid #fff;
+  background: var(--auction-red);
+  box-shadow: 0 6px 18px rgb(0 0 0 / 0.35);
+  color: #fff;
+  font-size: clamp(2.5rem, 7vw, 4.5rem);
+  font-weight: 900;
+  letter-spacing: 0.08em;
+  line-height: 1.2;
+  text-transform: uppercase;
+  translate: -50%;
+  rotate: -8deg;
+}
+
 .shouts, .crowd { position: relative; display: grid; grid-template-columns: repeat(6, minmax(0, 1fr)); }
 
 .shouts { align-content: end; gap: 0.6rem 0; margin: 0 0 0.6rem; padding: 0; list-style: none; }
@@ -56,7 +75,7 @@
 }
 .bidder:enabled { cursor: pointer; }
 .bidder:enabled:hover .name { box-shadow: 0 0 0 2px var(--ink); }
-.bidder[aria-pressed="true"] .name { background: var(--ink); color: #fff; }
+.bidder[aria-pressed="true"] .name, .buyer .name { background: var(--ink); color: #fff; }
 
 @media (max-width: 60rem) {
   .lawn { padding-inline: 0.4rem; }
@@ -75,6 +94,10 @@
 
 @media (prefers-reduced-motion: no-preference) {
   .shouts li { animation: pop 140ms ease-out; transform-origin: bottom; }
+  .sticker { animation: slap 260ms ease-in; }
+  .buyer { animation: cheer 280ms 6 alternate ease-out; }
 }
 
 @keyframes pop { from { opacity: 0; scale: 0.7; } }
+@keyframes slap { from { opacity: 0; scale: 2.4; } }
+@keyframes cheer { to { translate: 0 -8%; } }

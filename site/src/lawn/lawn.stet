@@ -11,6 +11,7 @@ import ./scenery { Scenery }
 pub view Lawn(
   lot: Lot,
   lines: List<Line>,
+  buyer: Bidder? = none,
   shows_rulings: Bool = false,
   picked: Bidder? = none,
   can_pick: Bool = false,
@@ -18,6 +19,8 @@ pub view Lawn(
 ) {
   <section class="lawn" aria-label="The lawn">
     <Scenery lot={lot}/>
+    <p class="address">{lot.address}</p>
+    if buyer is not none { <p class="sticker">"Sold"</p> }
     <ol class="shouts" aria-label="Shouts" aria-live="polite">
       for line in lines key line {
         <li
@@ -43,13 +46,17 @@ pub view Lawn(
         <button
           type="button"
           class="bidder"
+          class.buyer={bidder == buyer}
           tabindex="-1"
           aria-label="{bidder.label}, on the lawn"
           aria-pressed={picked == bidder}
           disabled={not can_pick}
           on.click={on.pick(bidder)}
         >
-          <Figure bidder={bidder} pose={pose_of(bidder, lines)}/>
+          <Figure
+            bidder={bidder}
+            pose={if bidder == buyer { :bidding } else { pose_of(bidder, lines) }}
+          />
           <span class="name">{bidder.label}</span>
         </button>
       }

@@ -1,6 +1,6 @@
 // The trainee's record in each situation, and what the next auction will make of it.
 import widgets/dialog
-import ../labels { SituationIcon, occasion, title }
+import ../labels { SituationIcon, listed, occasion, title }
 import ../rules/auction { Situation }
 import ../rules/marking { Loss }
 import ../rules/mix { burst_count, mix_for }
@@ -60,7 +60,7 @@ fn finding(record: Record) -> Text {
   }
 
   if weakest.size == Situation.all.size { return "You slip as often at one moment as at another." }
-  "You slip most often {weakest.map(it => "{occasion(it)}").join(", and ")}."
+  "You slip most often {listed(weakest.map(it => Text(occasion(it))))}."
 }
 
 view Card(record: Record, situation: Situation, bursts: Int) {

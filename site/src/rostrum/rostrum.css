@@ -3,11 +3,11 @@
 .prompt { margin: 0; font: italic 1.15rem var(--font-heading); }
 .prompt.clean { color: var(--clean); font-weight: 700; }
 
-.notice { display: flex; flex-wrap: wrap; align-items: center; justify-content: space-between; gap: 1rem 2rem; }
+.notice { display: flex; flex-wrap: wrap; align-items: center; justify-content: space-between; gap: 0.75rem 1.5rem; }
 .notice div { flex: 1 1 20rem; }
 .notice h2 { margin: 0 0 0.35rem; font-size: 1.45rem; }
 .notice p { margin: 0; color: var(--muted-foreground); }
-.notice button { height: 3.25rem; padding-inline: 1.75rem; font-size: 1.1rem; }
+.notice button { min-width: 8rem; height: 3.25rem; font-size: 1.1rem; }
 
 @media (max-width: 40rem) {
   .desk { padding-inline: 0.75rem; }

@@ -1,13 +1,13 @@
 // The screen for an auction that's under way.
 import ../lawn/lawn { Lawn }
+import ../report/review { Review }
 import ../rules/amounts { in_figures }
 import ../rules/auction { Line }
 import ../rules/bidding { Position }
-import ../rules/drill { Drill }
+import ../rules/drill { Drill, Mark }
 import ../session
 import ./board { Board }
 import ./call_form { CallForm }
-import ./correction { Correction }
 
 pub view Rostrum(drill: Drill) {
   live is_board_behind =
@@ -15,7 +15,7 @@ pub view Rostrum(drill: Drill) {
 
   <div class="panel">
     <Lawn
-      lot={:jacaranda}
+      lot={session.lot}
       lines={in_the_air(drill)}
       shows_rulings={drill.pace == :learner}
       picked={call_form.holder}
@@ -26,10 +26,8 @@ pub view Rostrum(drill: Drill) {
     <div class="desk">
       if drill.stage is :briefing {
         <Briefing opening={drill.auction.opening}/>
-      } else if drill.stage is :marked
-          and drill.marks.last() is some(mark)
-          and mark.loss() is some(loss) {
-        <Correction mark={mark} loss={loss} on.carry_on={session.carry_on()}/>
+      } else if drill.stage is :marked and drill.marks.last() is some(mark) and mark.is_slip() {
+        <Correction mark={mark}/>
       } else {
         <p class="prompt" class.clean={drill.stage is :marked} role="status">{prompt(drill)}</p>
         <CallForm is_open={drill.stage is :calling}/>
@@ -64,4 +62,20 @@ view Briefing(opening: Position) {
     </div>
     <button class="primary" autofocus on.click={session.carry_on()}>"Take bids"</button>
   </div>
+}
+
+view Correction(mark: Mark) {
+  <section class="notice correction" aria-label="Correction">
+    <div><Review mark={mark}/></div>
+    // This appears where "Call it" was, so a double click or a held Enter mustn't dismiss it.
+    <button
+      class="primary"
+      aria-describedby="verdict"
+      autofocus
+      on.click={if event.click_count <= 1 { session.carry_on() }}
+      on.keydown.enter={if event.repeat { event.prevent_default() }}
+    >
+      "Carry on"
+    </button>
+  </section>
 }

@@ -1,6 +1,6 @@
-.correction { display: grid; grid-template-columns: minmax(0, 1.1fr) minmax(0, 1fr) auto; align-items: center; gap: 0.75rem 1.5rem; }
+.review { display: grid; grid-template-columns: repeat(auto-fit, minmax(min(22rem, 100%), 1fr)); align-items: center; gap: 0.75rem 1.5rem; }
 
-h2 { display: flex; align-items: center; gap: 0.5rem; margin: 0 0 0.3rem; font-size: 1.25rem; line-height: 1.2; }
+h3 { display: flex; align-items: center; gap: 0.5rem; margin: 0 0 0.3rem; font-size: 1.25rem; line-height: 1.2; }
 p { margin: 0.15rem 0; font-size: 0.95rem; line-height: 1.35; }
 .called { color: var(--muted-foreground); }
 .truth { color: var(--clean); font-weight: 700; }
@@ -12,10 +12,3 @@ del { color: var(--slip); }
 .from { color: var(--muted-foreground); }
 .ruling { margin-left: auto; font-variant-numeric: tabular-nums; }
 .rejected .ruling { color: var(--slip); font-weight: 600; }
-
-button { width: 8rem; height: 3.25rem; font-size: 1.1rem; }
-
-@media (max-width: 56rem) {
-  .correction { grid-template-columns: minmax(0, 1fr); }
-  button { width: 100%; height: 2.75rem; }
-}

@@ -1,0 +1,63 @@
+// One marked burst: what the trainee made of it, and each shout again with its ruling.
+import ../labels { SituationIcon, occasion, ruling_words }
+import ../rules/amounts { in_figures }
+import ../rules/auction { Burst }
+import ../rules/bidding { Position }
+import ../rules/drill { Mark }
+import ../rules/hindsight { explain }
+import ../rules/marking { Call }
+import ../rules/wording { words_of }
+
+pub view Review(mark: Mark) {
+  live truth = mark.burst.end
+  live verdict = if mark.loss() is some(loss) { "You lost the {loss.name}" } else { "A clean call" }
+
+  <div class="review">
+    <div id="verdict">
+      <h3>
+        <SituationIcon situation={mark.burst.situation()}/>
+        "{@verdict} {occasion(mark.burst.situation())}."
+      </h3>
+      if mark.is_slip() {
+        <p>{explain(mark)}</p>
+        if mark.attempt is some(call) { <Called call={call} truth={@truth}/> }
+      }
+      <p class="truth">
+        "It's {in_figures(@truth.price)} with {@truth.holder.label}, "
+        "looking for {in_figures(@truth.ask())}."
+      </p>
+    </div>
+    <Replay burst={mark.burst}/>
+  </div>
+}
+
+view Called(call: Call, truth: Position) {
+  <p class="called">
+    "You called "
+    <Said text={in_figures(call.price)} is_right={call.price == truth.price}/>
+    " with "
+    <Said text={call.holder.label} is_right={call.holder == truth.holder}/>
+    ", looking for "
+    <Said text={in_figures(call.ask)} is_right={call.ask == truth.ask()}/>
+    "."
+  </p>
+}
+
+view Said(text: Str, is_right: Bool) {
+  if is_right { {text} } else { <del>{text}</del> }
+}
+
+view Replay(burst: Burst) {
+  <ol class="replay" aria-label="The burst again">
+    <li class="from">
+      "From {in_figures(burst.start.price)} with {burst.start.holder.label}, "
+      "in steps of {in_figures(burst.start.step)}"
+    </li>
+    for i, line in burst.lines key i {
+      <li class.rejected={line.is_rejected()}>
+        <span><b>"{line.shout.bidder.label} "</b><q>{words_of(line)}</q></span>
+        <span class="ruling">{ruling_words(line.ruling())}</span>
+      </li>
+    }
+  </ol>
+}

@@ -1,0 +1,45 @@
+import test_tabs { css, role }
+import ./agent { Agent }
+import ./trainee { SampleAgent, board, call_with_two_slips, take_bids }
+
+with test_tabs, Agent = SampleAgent {}
+
+test "the sale gives the buyer and the score, and opens at the first slip" {
+  tab = take_bids()
+  call_with_two_slips(tab)
+  expect tab.is_visible("Sold to Bruce for $902,000.")
+    and tab.texts(css(".buyer .name")) == ["Bruce"]
+  expect tab.texts(css(".score"))
+    == ["You called 2 of 4 bursts cleanly. You lost the bidder once and the step once."]
+  expect tab.texts(role(:tab)) == ["1 clean", "2 slip", "3 slip", "4 clean"]
+  expect tab.is_visible("You kept the old step of $10,000. It's now $5,000.")
+  tab.click(css("[role=tab]:last-child"))
+  expect tab.texts(css(".review h3")) == ["A clean call after a new hundred thousand."]
+  expect tab.texts(css(".ruling")) == ["Accepted at $897,000", "Accepted at $902,000"]
+}
+
+// The chart runs from $800,000 to $1,000,000, so each $2,000 is one percent of its height.
+test "the chart rises at each accepted bid, and marks the moments and the slips" {
+  tab = take_bids()
+  call_with_two_slips(tab)
+  expect tab.texts(css(".rule")) == ["$800,000", "$900,000", "$1,000,000"]
+  expect tab.attribute(css(".staircase"), "d")
+    == "M0 70.0 H6.3 V65.0 H18.8 V60.0 H43.8 V57.5 H56.3 V54.0 H81.3 V51.5 H93.8 V49.0 H100"
+  expect tab.attribute(css(".marker:has(.situation-step_change)"), "style")
+    == "left: 31.25%; top: 60%;"
+  expect tab.attribute(css(".marker:has(.situation-rejection)"), "style")
+    == "left: 68.75%; top: 54%;"
+  expect tab.attribute(css(".marker:has(.situation-crossing)"), "style")
+    == "left: 93.75%; top: 49%;"
+  expect tab.count(css(".band.slip")) == 2
+    and tab.count(css(".band:first-child + .slip + .slip")) == 1
+}
+
+test "the next auction is at another house, and starts afresh" {
+  tab = take_bids()
+  call_with_two_slips(tab)
+  sold_house = tab.texts(css(".address"))
+  tab.click("Call the next auction")
+  expect tab.texts(css(".address")) != sold_house
+  expect board(tab) == ["$860,000", "Anh", "$10,000", "$870,000"]
+}
