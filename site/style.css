@@ -59,5 +59,6 @@ main { display: grid; grid-template-columns: minmax(0, 1fr); gap: 1.5rem; outlin
 @media (max-width: 40rem) {
   .page { gap: 0.6rem; padding: 0.5rem 0.5rem 2rem; }
   .masthead h1 { font-size: 1.1rem; }
+  .masthead button { padding-inline: 0.5rem; }
   .lead { padding: 1rem 0.75rem; }
 }

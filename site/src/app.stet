@@ -1,6 +1,8 @@
+// The frame of the page, and the choice of screen.
 import icons { Icon }
 import widgets/dialog
 import ./agent { Agent, RandomAgent }
+import ./house_rules { HouseRules }
 import ./rostrum/call_form
 import ./rostrum/rostrum { Rostrum }
 import ./session
@@ -9,15 +11,29 @@ import ./welcome { Welcome }
 
 with Agent = RandomAgent {}
 
+var shows_rules = false
+
+fn open_rules() {
+  session.pause()
+  @shows_rules = true
+}
+
+fn leave() {
+  call_form.clear()
+  session.leave()
+}
+
+fn handle_key(event: KeyEvent) {
+  if event.key == "Escape" and not event.repeat {
+    if session.is_paused { session.resume() } else { session.pause() }
+  } else if session.is_running {
+    call_form.pick_by_key(event)
+  }
+}
+
 view Page() {
-  <div
-    id="top"
-    class="page"
-    on.keydown={if session.current?.is_in_burst() == true { call_form.pick_by_key(event) }}
-  >
-    <header class="masthead">
-      <h1><Icon name={icons.gavel}/>"Calling the Next Bid"</h1>
-    </header>
+  <div id="top" class="page" on.keydown={handle_key(event)}>
+    <Masthead/>
     <main>
       match session.current {
         none => <Welcome/>
@@ -25,6 +41,29 @@ view Page() {
         some(drill) => <Rostrum drill={drill}/>
       }
     </main>
+    if @shows_rules { <HouseRules on.close={@shows_rules = false}/> }
     <dialog.ConfirmDialog/>
   </div>
+}
+
+view Masthead() {
+  <header class="masthead">
+    <h1><Icon name={icons.gavel}/>"Calling the Next Bid"</h1>
+    if session.current is some(drill) and drill.stage is not :sold {
+      <button
+        class="ghost"
+        aria-label="Pause"
+        disabled={not session.is_running}
+        on.click={session.pause()}
+      >
+        <Icon name={icons.pause}/><span class="wide-only">"Pause"</span>
+      </button>
+      <button class="ghost" aria-label="Leave" on.click={leave()}>
+        <Icon name={icons.log_out}/><span class="wide-only">"Leave"</span>
+      </button>
+    }
+    <button class="ghost" aria-label="House rules" on.click={open_rules()}>
+      <Icon name={icons.book_open}/><span class="wide-only">"House rules"</span>
+    </button>
+  </header>
 }

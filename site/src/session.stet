@@ -13,6 +13,7 @@ const clean_call_time = 1400ms
 const time_per_letter = 20ms
 
 pub var current: Drill? = none
+pub var is_paused = false
 pub var lot = Lot.all[Random.below(Lot.all.size)]
 
 pub fn start() {
@@ -23,7 +24,31 @@ pub fn start() {
   Window.scroll_to("top")
 }
 
-pub fn leave() { @current = none }
+pub fn leave() {
+  @is_paused = false
+  @current = none
+}
+
+// The auction stands still for the briefing and for a correction, as well as for a pause.
+pub live is_running = @current is some(drill)
+  and not @is_paused
+  and (drill.is_in_burst() or (drill.stage is :marked and not drill.has_just_slipped()))
+
+// A break would cost the trainee their place, so the burst starts again afterward.
+pub fn pause() {
+  if not @is_running { return }
+  @is_paused = true
+  if edit @current is some(drill) { drill.rewind() }
+}
+
+pub fn resume() { @is_paused = false }
+
+task pause_when_hidden {
+  loop {
+    await Window.wait_for(["visibilitychange"])
+    if not Window.is_visible() { pause() }
+  }
+}
 
 pub fn carry_on() {
   if edit @current is some(drill) { drill.carry_on() }
@@ -36,6 +61,7 @@ pub fn call(attempt: Call?) {
 
 // The briefing, a call and a correction each wait for the trainee, and the rest runs by itself.
 task keep_time {
+  run while not @is_paused
   restart on @current?.stage
 
   drill = @current else return

@@ -11,7 +11,7 @@ var ask_text = ""
 // Blanks are only pointed out once the trainee has tried to call with them.
 var has_tried = false
 
-fn clear() {
+pub fn clear() {
   (@price_text, @holder, @ask_text, @has_tried) = ("", none, "", false)
 }
 

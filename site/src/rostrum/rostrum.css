@@ -1,3 +1,5 @@
+.rostrum { position: relative; }
+
 .desk { display: grid; align-content: center; gap: 0.4rem; min-height: 10.5rem; padding: 0.75rem 1.5rem 1rem; }
 
 .prompt { margin: 0; font: italic 1.15rem var(--font-heading); }

@@ -8,23 +8,27 @@ import ../rules/drill { Drill, Mark }
 import ../session
 import ./board { Board }
 import ./call_form { CallForm }
+import ./progress { Progress }
 
 pub view Rostrum(drill: Drill) {
   live is_board_behind =
     drill.board() is not none and drill.is_in_burst() and not drill.heard().is_empty()
 
-  <div class="panel">
+  <div class="panel rostrum">
     <Lawn
       lot={session.lot}
       lines={in_the_air(drill)}
       shows_rulings={drill.pace == :learner}
       picked={call_form.holder}
-      can_pick={drill.is_in_burst()}
+      can_pick={session.is_running}
       on.pick={call_form.pick(value)}
     />
+    <Progress drill={drill}/>
     <Board position={drill.board()} is_behind={@is_board_behind}/>
     <div class="desk">
-      if drill.stage is :briefing {
+      if session.is_paused {
+        <Paused is_in_burst={drill.is_in_burst()}/>
+      } else if drill.stage is :briefing {
         <Briefing opening={drill.auction.opening}/>
       } else if drill.stage is :marked and drill.marks.last() is some(mark) and mark.is_slip() {
         <Correction mark={mark}/>
@@ -57,10 +61,27 @@ view Briefing(opening: Position) {
         "{opening.holder.label} opens at {in_figures(opening.price)}, in steps of {in_figures(opening.step)}."
       </h2>
       <p>
-        "After each burst of bids, type the price, pick who holds it, and ask for one step more."
+        "After each burst of bids, type the price, pick who holds it, and ask for one step more. "
+        "Reject any bid that adds less than the step, or comes from the holder."
       </p>
     </div>
     <button class="primary" autofocus on.click={session.carry_on()}>"Take bids"</button>
+  </div>
+}
+
+view Paused(is_in_burst: Bool) {
+  <div class="notice">
+    <div>
+      <h2>"Paused"</h2>
+      <p>
+        if is_in_burst {
+          "This burst will start again, from the position on the board."
+        } else {
+          "The auction will go on from the position on the board."
+        }
+      </p>
+    </div>
+    <button class="primary" autofocus on.click={session.resume()}>"Resume"</button>
   </div>
 }
 

@@ -136,3 +136,64 @@ test "a learner keeps the board and the shouts, and is told which aren't accepte
   listen(tab)
   expect shouts(tab) == ["Effie Eight ninety-two!", "Finn Two more! Rejected: under the step"]
 }
+
+test "the pips count the calls and the slips" {
+  tab = take_bids()
+  expect tab.attribute(css(".progress"), "aria-label") == "0 of 4 called, 0 slips"
+  call(tab, "880", "Carla", "890")
+  call(tab, "885", "Anh", "890")
+  tab.click("Carry on")
+  expect tab.attribute(css(".progress"), "aria-label") == "2 of 4 called, 1 slip"
+  expect tab.count(css(".progress .clean:first-child + .slip + .now")) == 1
+}
+
+test "any interruption stops the crowd, and the burst is then heard from its start" {
+  tab = take_bids()
+  wait(3500ms)
+  expect shouts(tab) == ["Carla Another ten!"]
+  match each("button", "key", "rules", "another tab") {
+    "button" => tab.click("Pause")
+    "key" => tab.press("escape")
+    "rules" => {
+      tab.click("House rules")
+      wait(1m)
+      tab.click("Got it")
+    }
+    else => {
+      tab.hide()
+      wait(1m)
+      tab.show()
+    }
+  }
+
+  wait(1m)
+  expect tab.is_visible("Paused") and shouts(tab) == []
+  expect board(tab) == ["$860,000", "Anh", "$10,000", "$870,000"]
+  tab.click("Resume")
+  wait(1100ms)
+  expect shouts(tab) == ["Bruce Yes!"]
+  call(tab, "880", "Carla", "890")
+  expect tab.is_visible("Clean call. $880,000 with Carla.")
+}
+
+test "a pause just after a clean call doesn't ask for that call again" {
+  tab = take_bids()
+  call(tab, "880", "Carla", "890")
+  tab.press("escape")
+  wait(1m)
+  tab.press("escape")
+  call(tab, "885", "Dev", "890")
+  expect tab.attribute(css(".progress"), "aria-label") == "2 of 4 called, 0 slips"
+}
+
+test "leaving keeps the calls that were made, and nothing else" {
+  tab = take_bids()
+  call(tab, "880", "Carla", "890")
+  listen(tab)
+  for key in ["8", "8", "d", "escape"] { tab.press(key) }
+  tab.click("Leave")
+  expect tab.texts(css(".rate")) == ["0% 0 slips in 1 call"]
+  tab.click("Start the auction")
+  tab.click("Take bids")
+  expect tab.value("I have") == "" and not tab.is_checked("Dev")
+}

@@ -1,0 +1,18 @@
+// How far the auction has got, with a pip for each burst.
+import ../rules/drill { Drill }
+
+pub view Progress(drill: Drill) {
+  live total = drill.auction.bursts.size
+  live summary = "{drill.marks.size} of {@total} called, {drill.slips().with_noun("slip", "slips")}"
+
+  <div class="progress" role="img" aria-label={@summary}>
+    for i in 0..@total {
+      mark = drill.marks.get(i)
+      <i
+        class.clean={mark?.is_slip() == false}
+        class.slip={mark?.is_slip() == true}
+        class.now={i == drill.marks.size and drill.is_in_burst()}
+      ></i>
+    }
+  </div>
+}
