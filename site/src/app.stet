@@ -5,11 +5,14 @@ import ./agent { Agent, RandomAgent }
 import ./house_rules { HouseRules }
 import ./rostrum/call_form
 import ./rostrum/rostrum { Rostrum }
+import ./saved
 import ./session
 import ./sold { Sold }
+import ./voices { BrowserVoices, Voices }
 import ./welcome { Welcome }
 
 with Agent = RandomAgent {}
+with Voices = BrowserVoices {}
 
 var shows_rules = false
 
@@ -60,6 +63,17 @@ view Masthead() {
       </button>
       <button class="ghost" aria-label="Leave" on.click={leave()}>
         <Icon name={icons.log_out}/><span class="wide-only">"Leave"</span>
+      </button>
+    }
+    if session.can_speak {
+      <button
+        class="ghost"
+        aria-label="Voices"
+        aria-pressed={saved.wants_voices}
+        on.click={saved.toggle_voices()}
+      >
+        <Icon name={if saved.wants_voices { icons.volume_2 } else { icons.volume_x }}/>
+        <span class="wide-only">"Voices"</span>
       </button>
     }
     <button class="ghost" aria-label="House rules" on.click={open_rules()}>

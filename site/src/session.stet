@@ -7,6 +7,7 @@ import ./rules/marking { Call }
 import ./rules/mix { mix_for }
 import ./rules/wording { words_of }
 import ./saved
+import ./voices { Voices, pitch_of }
 
 const lead_in = 1s
 const clean_call_time = 1400ms
@@ -15,6 +16,9 @@ const time_per_letter = 20ms
 pub var current: Drill? = none
 pub var is_paused = false
 pub var lot = Lot.all[Random.below(Lot.all.size)]
+pub var can_speak = Voices.is_available()
+
+live has_voices = @can_speak and saved.wants_voices
 
 pub fn start() {
   // A house that has just been sold isn't put up again.
@@ -25,6 +29,7 @@ pub fn start() {
 }
 
 pub fn leave() {
+  hush()
   @is_paused = false
   @current = none
 }
@@ -37,6 +42,7 @@ pub live is_running = @current is some(drill)
 // A break would cost the trainee their place, so the burst starts again afterward.
 pub fn pause() {
   if not @is_running { return }
+  hush()
   @is_paused = true
   if edit @current is some(drill) { drill.rewind() }
 }
@@ -66,7 +72,7 @@ task keep_time {
 
   drill = @current else return
   if drill.stage is :listening(_) {
-    await sleep(time_to_hear(drill))
+    await let_shout_ring(drill)
     if edit @current is some(latest) { latest.hear_next() }
   } else if drill.stage is :marked and not drill.has_just_slipped() {
     await sleep(clean_call_time)
@@ -74,7 +80,24 @@ task keep_time {
   }
 }
 
-fn time_to_hear(drill: Drill) -> Duration {
-  line = drill.heard().last() else return lead_in
-  drill.pace.shout_time + time_per_letter * words_of(line).size
+fn let_shout_ring(drill: Drill) {
+  line = drill.heard().last() else return await sleep(lead_in)
+  words = words_of(line)
+  if @has_voices {
+    Voices.say(words, pitch_of(line.shout.bidder), if drill.pace == :hot { 1.4 } else { 1.1 })
+  }
+
+  await sleep(drill.pace.shout_time + time_per_letter * words.size)
+
+  // A slow voice is given time to finish, but one that has stuck mustn't stop the auction.
+  for _ in 0..20 {
+    if not (@has_voices and Voices.is_speaking()) { return }
+    await sleep(100ms)
+  }
+
+  hush()
+}
+
+fn hush() {
+  if @has_voices { Voices.hush() }
 }

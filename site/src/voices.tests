@@ -1,0 +1,48 @@
+import test_tabs { open_tab, wait }
+import ./agent { Agent }
+import ./trainee { SampleAgent, listen, shouts, take_bids }
+
+data FakeVoices { exists: Bool = true, never_stops: Bool = false }
+
+FakeVoices is Voices {
+  fn is_available(self) -> Bool { @exists }
+  fn say(self, _words: Text, _pitch: F64, _rate: F64) {}
+  fn is_speaking(self) -> Bool { @never_stops }
+  fn hush(self) {}
+}
+
+with test_tabs, Agent = SampleAgent {}
+
+test "the crowd is silent until voices are turned on" with Voices = FakeVoices {} {
+  tab = take_bids()
+  listen(tab)
+  expect Voices.say.calls.is_empty()
+  tab.click("Voices")
+  tab.click("Pause")
+  tab.click("Resume")
+  listen(tab)
+  expect Voices.say.calls.map(call => call.args.words) == ["Yes!", "Another ten!"]
+  expect Voices.say.calls.map(call => call.args.pitch) == [0.5, 1.15]
+}
+
+test "a slow voice holds its shout up, but not for ever"
+    with Voices = FakeVoices { never_stops: true } {
+  tab = take_bids()
+  tab.click("Voices")
+  wait(4s)
+  expect shouts(tab) == ["Bruce Yes!"]
+  listen(tab)
+}
+
+test "a pause cuts a voice off" with Voices = FakeVoices {} {
+  tab = take_bids()
+  tab.click("Voices")
+  wait(1100ms)
+  hushes = Voices.hush.calls.size
+  tab.click("Pause")
+  expect Voices.hush.calls.size == hushes + 1
+}
+
+test "a browser that can't speak isn't offered voices" with Voices = FakeVoices { exists: false } {
+  expect not open_tab("/").is_visible("Voices")
+}
