@@ -1,5 +1,5 @@
 // How far the auction has got, with a pip for each burst.
-import ../rules/drill { Drill }
+import ../rules/drill { Drill, Mark }
 
 pub view Progress(drill: Drill) {
   live total = drill.auction.bursts.size
@@ -7,7 +7,7 @@ pub view Progress(drill: Drill) {
 
   <div class="progress" role="img" aria-label={@summary}>
     for i in 0..@total {
-      mark = drill.marks.get(i)
+      mark: read Mark? = drill.marks.get(i)
       <i
         class.clean={mark?.is_slip() == false}
         class.slip={mark?.is_slip() == true}

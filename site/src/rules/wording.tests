@@ -1,4 +1,5 @@
 import ./bidding { Offer }
+import ./listener { amount_heard }
 import ./samples { at, says }
 
 fn ways(offer: Offer) -> List<Text> {
@@ -23,28 +24,6 @@ test "raises and requests are said as they are on a lawn" {
   expect ways(:raise(500)) == ["Another five hundred dollars!", "Five hundred dollars more!"]
   expect ways(:request_step(2_000)) == ["Will you take twos?", "Can we go in twos?"]
   expect ways(:request_step(10_000)) == ["Let's go in tens!"]
-}
-
-// Hears words as a listener would, and shares nothing with the code that says them.
-fn amount_heard(words: Str) -> Int {
-  ones = "- one two three four five six seven eight nine".words().list()
-  teens = "ten eleven twelve thirteen fourteen fifteen sixteen seventeen eighteen nineteen"
-  decades = "- - twenty thirty forty fifty sixty seventy eighty ninety".words().list()
-  spaced = words.replace("five hundred dollars", "half").replace("-", " ").replace(",", "")
-
-  var total = 0, group = 0
-  for word in spaced.words() {
-    // A digit that's followed by a larger word, as in "eight forty", counts hundreds.
-    hundreds = if group < 10 { group * 100 } else { group }
-    if ones.find(word) is some(digit) { group += digit }
-    if teens.words().list().find(word) is some(teen) { group = hundreds + 10 + teen }
-    if decades.find(word) is some(decade) { group = hundreds + decade * 10 }
-    if word == "oh" or word == "hundred" { group = hundreds }
-    if word == "half" { total += 500 }
-    if word == "million" { (total, group) = (group * 1_000_000, 0) }
-  }
-
-  total + group * 1_000
 }
 
 test "a listener hears every amount up to three million as the one that was meant" {
