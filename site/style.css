@@ -5,7 +5,9 @@
 :root {
   --font-heading: Georgia, "Iowan Old Style", "Times New Roman", serif;
   --font-size: 1rem;
-  --background: light-dark(#f6f1e5, #161a17);
+  --background: light-dark(#f6f1e5, #141916);
+  --card: light-dark(#fff, #1d2420);
+  --muted: light-dark(#f3f1ea, #28302b);
 
   /* The lawn is in daylight in dark mode too, so what's drawn on it has fixed colors. */
   --ink: #1d2a23;

@@ -51,7 +51,7 @@ test "a trainee's blind spot is found from the crowd's words alone, and then dri
   tab = take_bids(pace: "Hot market")
   play_with_a_blind_spot(tab)
   expect tab.is_visible("You called 9 of 12 bursts cleanly. You lost the price 3 times.")
-  expect tab.is_visible("You slip most often after a new hundred thousand.")
+  expect tab.is_visible("You slip most often after crossing a hundred thousand.")
 
   tab.click("Call the next auction")
   tab.click("Take bids")

@@ -16,7 +16,7 @@ pub table title(situation: Situation) -> Str {
 pub table occasion(situation: Situation) -> Str {
   :step_change => "after a change of step"
   :rejection   => "after a rejected bid"
-  :crossing    => "after a new hundred thousand"
+  :crossing    => "after crossing a hundred thousand"
   :plain       => "in plain bidding"
 }
 

@@ -4,8 +4,11 @@ import ./lawn/lawn { Lawn }
 import ./report/timeline { Timeline }
 import ./report/weak_spots { WeakSpots }
 import ./rules/amounts { in_figures }
+import ./rules/auction { Situation }
 import ./rules/drill { Drill }
 import ./rules/marking { Loss }
+import ./rules/mix { burst_count, mix_for }
+import ./rules/record { Record }
 import ./saved
 import ./session
 import ./starter { Starter }
@@ -21,6 +24,7 @@ pub view Sold(drill: Drill) {
           "Sold to {@close.holder.label} for {in_figures(@close.price)}."
         </h2>
         <p class="score">{score(drill)}</p>
+        <p class="outlook">{outlook(saved.record)}</p>
       </div>
       <Starter label="Call the next auction"/>
     </div>
@@ -42,4 +46,19 @@ fn times_lost(drill: Drill, loss: Loss) -> Text? {
     2 => "the {loss.name} twice"
     times => "the {loss.name} {times} times"
   }
+}
+
+fn outlook(record: Record) -> Text {
+  mix = mix_for(record)
+  even_share = burst_count / Situation.all.size
+  favored = Situation.all.filter(situation => mix.count(it => it == situation) > even_share)
+  if favored.is_empty() { return "The next auction is an even mix." }
+  "The next auction leans on {listed(favored.map(it => Text(topic(it))))}."
+}
+
+table topic(situation: Situation) -> Str {
+  :step_change => "changes of step"
+  :rejection   => "rejected bids"
+  :crossing    => "crossing a hundred thousand"
+  :plain       => "plain bidding"
 }

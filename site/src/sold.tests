@@ -1,6 +1,6 @@
-import test_tabs { css, role }
+import test_tabs { css, role, wait }
 import ./agent { Agent }
-import ./trainee { SampleAgent, board, call_with_two_slips, take_bids }
+import ./trainee { SampleAgent, board, call, call_with_two_slips, take_bids }
 
 with test_tabs, Agent = SampleAgent {}
 
@@ -11,10 +11,12 @@ test "the sale gives the buyer and the score, and opens at the first slip" {
     and tab.texts(css(".buyer .name")) == ["Bruce"]
   expect tab.texts(css(".score"))
     == ["You called 2 of 4 bursts cleanly. You lost the bidder once and the step once."]
+  expect tab.texts(css(".outlook"))
+    == ["The next auction leans on changes of step and rejected bids."]
   expect tab.texts(role(:tab)) == ["1 clean", "2 slip", "3 slip", "4 clean"]
   expect tab.is_visible("You kept the old step of $10,000. It's now $5,000.")
   tab.click(css("[role=tab]:last-child"))
-  expect tab.texts(css(".review h3")) == ["A clean call after a new hundred thousand."]
+  expect tab.texts(css(".review h3")) == ["A clean call after crossing a hundred thousand."]
   expect tab.texts(css(".ruling")) == ["Accepted at $897,000", "Accepted at $902,000"]
 }
 
@@ -22,7 +24,7 @@ test "the sale gives the buyer and the score, and opens at the first slip" {
 test "the chart rises at each accepted bid, and marks the moments and the slips" {
   tab = take_bids()
   call_with_two_slips(tab)
-  expect tab.texts(css(".rule")) == ["$800,000", "$900,000", "$1,000,000"]
+  expect tab.texts(css(".rule")) == ["$800k", "$900k", "$1.0m"]
   expect tab.attribute(css(".staircase"), "d")
     == "M0 70.0 H6.3 V65.0 H18.8 V60.0 H43.8 V57.5 H56.3 V54.0 H81.3 V51.5 H93.8 V49.0 H100"
   expect tab.attribute(css(".marker:has(.situation-step_change)"), "style")
@@ -42,4 +44,16 @@ test "the next auction is at another house, and starts afresh" {
   tab.click("Call the next auction")
   expect tab.texts(css(".address")) != sold_house
   expect board(tab) == ["$860,000", "Anh", "$10,000", "$870,000"]
+}
+
+test "a perfect auction is followed by an even mix" {
+  tab = take_bids()
+  call(tab, "880", "Carla", "890")
+  call(tab, "885", "Dev", "890")
+  call(tab, "892", "Effie", "897")
+  call(tab, "902", "Bruce", "907")
+  wait(2s)
+  expect tab.texts(css(".lead p"))
+    == ["All 4 of your calls were clean.", "The next auction is an even mix."]
+  expect tab.texts(css(".share b")) == List.filled(4, "3 of 12 bursts")
 }

@@ -5,8 +5,8 @@ import ./session
 
 table description(pace: Pace) -> Str {
   :learner  => "Bids and rulings stay up"
-  :saturday => "2 or 3 shouts, from memory"
-  :hot      => "3 or 4 shouts, and fast"
+  :saturday => "All from memory"
+  :hot      => "More bids, and faster"
 }
 
 pub view Starter(label: Str) {

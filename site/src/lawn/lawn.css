@@ -1,9 +1,9 @@
 .lawn {
   position: relative;
   display: grid;
-  grid-template-rows: minmax(0, 1fr) auto;
-  height: clamp(19rem, min(56dvh, 44vw), 30rem);
-  padding: 0 8% 0.6rem;
+  grid-template-rows: 1fr auto;
+  min-height: clamp(20rem, min(56dvh, 44vw), 30rem);
+  padding: 2.3rem 10% 0.6rem;
   overflow: hidden;
   color: var(--ink);
 }
@@ -27,33 +27,33 @@
   rotate: -8deg;
 }
 
-.shouts, .crowd { position: relative; display: grid; grid-template-columns: repeat(6, minmax(0, 1fr)); }
+.shouts, .crowd { position: relative; display: grid; }
+.crowd { grid-template-columns: repeat(6, minmax(0, 1fr)); }
 
-.shouts { align-content: end; gap: 0.6rem 0; margin: 0 0 0.6rem; padding: 0; list-style: none; }
-.shouts li {
-  position: relative;
-  display: flex;
-  justify-content: center;
-  margin: 0;
-  filter: drop-shadow(0 0 1px var(--ink)) drop-shadow(0 3px 5px rgb(20 40 30 / 0.35));
-}
+/* --across is how far across the crowd the shouter stands, which is where the tail points. */
+.shouts { grid-template-columns: minmax(0, 1fr); align-content: end; gap: 0.6rem; margin: 0 0 0.6rem; padding: 0; list-style: none; }
+.shouts li { position: relative; margin: 0; filter: drop-shadow(0 0 1px var(--ink)) drop-shadow(0 3px 5px rgb(20 40 30 / 0.35)); }
 .shouts li::after {
   content: "";
   position: absolute;
   top: calc(100% - 1px);
+  left: calc(var(--across) - 0.55rem);
   border: 0.55rem solid transparent;
   border-top-color: #fff;
 }
 
 .bubble {
-  flex: none;
-  max-width: 17rem;
+  position: relative;
+  left: var(--across);
+  width: fit-content;
+  max-width: min(19rem, 92%);
   margin: 0;
   padding: 0.35rem 0.9rem 0.45rem;
   border-radius: 0.9rem;
   background: #fff;
   line-height: 1.15;
   text-align: center;
+  translate: -50%;
 }
 .bubble small { display: block; color: #5a665f; font-size: 0.75rem; font-weight: 600; }
 .bubble .ruling { margin-top: 0.15rem; color: #2467b3; }
@@ -77,23 +77,18 @@
 .bidder:enabled:hover .name { box-shadow: 0 0 0 2px var(--ink); }
 .bidder[aria-pressed="true"] .name, .buyer .name { background: var(--ink); color: #fff; }
 
-@media (max-width: 60rem) {
-  .lawn { padding-inline: 0.4rem; }
-  .bubble { max-width: 12rem; min-width: 100%; }
-  .name { padding-inline: 0.4rem; font-size: 0.75rem; }
-
-  /* The bubbles at the ends lean inward, and their tails stay over their bidders. */
-  .shouts .from-anh { justify-content: flex-start; }
-  .shouts .from-finn { justify-content: flex-end; }
-  .shouts li::after { left: calc(50% - 0.55rem); }
+@media (max-width: 72rem) {
+  /* The bubbles lean toward the middle, so that those at the ends stay on the lawn. */
+  .bubble { translate: calc(-1 * clamp(1.6rem, var(--across), 100% - 1.6rem)); }
 }
 
-@media (max-width: 30rem) {
-  .shouts .from-bruce .bubble, .shouts .from-effie .bubble { max-width: 47vw; }
+@media (max-width: 60rem) {
+  .lawn { padding-inline: 0.4rem; }
+  .name { padding-inline: 0.4rem; font-size: 0.75rem; }
 }
 
 @media (prefers-reduced-motion: no-preference) {
-  .shouts li { animation: pop 140ms ease-out; transform-origin: bottom; }
+  .shouts li { animation: pop 140ms ease-out; transform-origin: var(--across) bottom; }
   .sticker { animation: slap 260ms ease-in; }
   .buyer { animation: cheer 280ms 6 alternate ease-out; }
 }

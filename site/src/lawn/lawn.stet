@@ -22,12 +22,8 @@ pub view Lawn(
     <p class="address">{lot.address}</p>
     if buyer is not none { <p class="sticker">"Sold"</p> }
     <ol class="shouts" aria-label="Shouts" aria-live="polite">
-      for line in lines key line {
-        <li
-          class="from-{line.shout.bidder.name}"
-          style.grid-column={Int(line.shout.bidder) + 1}
-          style.grid-row={(lines.find(line) else 0) + 1}
-        >
+      for i, line in lines key (i, line) {
+        <li style.--across="{percent_across(line.shout.bidder)}%">
           <p class="bubble">
             <small>"{line.shout.bidder.label} "</small>
             <q>{words_of(line)}</q>
@@ -68,3 +64,5 @@ fn pose_of(bidder: Bidder, lines: [Line]) -> Pose {
   line = lines.last_where(line => line.shout.bidder == bidder) else return :waiting
   if line.shout.offer is :request_step(_) { :asking } else { :bidding }
 }
+
+fn percent_across(bidder: Bidder) -> F64 { 100.0 * (F64(Int(bidder)) + 0.5) / F64(Bidder.all.size) }

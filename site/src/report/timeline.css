@@ -1,4 +1,4 @@
-.timeline { --axis: 5rem; padding: 1.25rem 1.5rem; }
+.timeline { --axis: 3rem; padding: 1.25rem 1.5rem; }
 
 header { display: flex; flex-wrap: wrap; align-items: center; justify-content: space-between; gap: 0.5rem 1rem; }
 h2 { margin: 0; font-size: 1.45rem; }
@@ -16,7 +16,6 @@ h2 { margin: 0; font-size: 1.45rem; }
 .rule { position: absolute; inset-inline: 0; border-top: 1px solid var(--border); }
 .rule span { position: absolute; right: calc(100% + 0.5rem); color: var(--muted-foreground); font-size: 0.75rem; translate: 0 -50%; }
 
-.under { fill: var(--clean); opacity: 0.08; }
 .staircase { fill: none; stroke: var(--primary-text); stroke-width: 2.5; stroke-linejoin: round; vector-effect: non-scaling-stroke; }
 .marker { position: absolute; display: grid; border-radius: 50%; background: var(--card); transform: translate(-50%, -50%); }
 
@@ -28,9 +27,9 @@ h2 { margin: 0; font-size: 1.45rem; }
 .opened { display: grid; align-content: center; min-height: 9.5rem; margin: 0; padding: 1rem 0 0; }
 
 @media (max-width: 40rem) {
-  .timeline { --axis: 0rem; padding: 1rem 0.75rem; }
+  .timeline { --axis: 2.4rem; padding: 1rem 0.75rem; }
   .chart { height: 12rem; }
-  .rule span { right: auto; translate: 0 -100%; }
+  .rule span { right: calc(100% + 0.25rem); }
   .marker { transform: translate(-50%, -50%) scale(0.75); }
   .burst { flex-direction: column; }
 }

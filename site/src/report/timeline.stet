@@ -2,7 +2,7 @@
 import icons { Icon }
 import widgets/tabs
 import ../labels { SituationIcon, title }
-import ../rules/amounts { in_figures }
+import ../rules/amounts { in_brief, in_figures }
 import ../rules/auction { Situation }
 import ../rules/drill { Drill, Mark }
 import ./plot { plot }
@@ -57,10 +57,9 @@ view Chart(drill: Drill, selected: Int) {
       <div class="band" class.slip={mark.is_slip()} class.selected={i == selected}></div>
     }
     for rule in @drawn.rules key rule.price {
-      <div class="rule" style.top="{rule.y}%"><span>{in_figures(rule.price)}</span></div>
+      <div class="rule" style.top="{rule.y}%"><span>{in_brief(rule.price)}</span></div>
     }
     <svg viewBox="0 0 100 100" preserveAspectRatio="none">
-      <path class="under" d="{@drawn.staircase()} V100 H0 Z"/>
       <path class="staircase" d={@drawn.staircase()}/>
     </svg>
     for i, marker in @drawn.markers key i {

@@ -23,4 +23,5 @@ h3 { display: flex; align-items: center; gap: 0.5rem; margin: 0; font-size: 1.05
 @media (max-width: 56rem) {
   .cards { grid-template-columns: repeat(2, minmax(0, 1fr)); gap: 0.5rem; }
   .cards li { padding: 0.75rem; }
+  .rate b { display: block; }
 }

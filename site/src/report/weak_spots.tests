@@ -32,7 +32,7 @@ test "the record shows each situation's rate, and its calls in order" {
   expect tab.texts(css(".rate")) == ["67% 2 slips in 3 calls", "0% 0 slips in 1 call"]
   expect tab.texts(css(".losses")) == ["Lost: price 1, step 1", "Nothing lost"]
   expect tab.count(css(".situation-crossing .calls i.slip + i:not(.slip) + i.slip")) == 1
-  expect tab.is_visible("You slip most often after a new hundred thousand.")
+  expect tab.is_visible("You slip most often after crossing a hundred thousand.")
 }
 
 test "the record is cleared only once that's confirmed" {

@@ -62,7 +62,8 @@ view Briefing(opening: Position) {
       </h2>
       <p>
         "After each burst of bids, type the price, pick who holds it, and ask for one step more. "
-        "Reject any bid that adds less than the step, or comes from the holder."
+        "“Yes!” adds a step, and “another five” adds $5,000. "
+        "A bid is rejected if it adds less than the step, or comes from the holder."
       </p>
     </div>
     <button class="primary" autofocus on.click={session.carry_on()}>"Take bids"</button>

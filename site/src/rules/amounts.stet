@@ -6,6 +6,15 @@ const least_price = 100_000
 
 pub fn in_figures(amount: Int) -> Text { "${amount.with_commas()}" }
 
+// A multiple of a hundred thousand, as "$900k" or "$1.1m".
+pub fn in_brief(amount: Int) -> Text {
+  if amount < 1_000_000 {
+    "${amount / 1_000}k"
+  } else {
+    "${amount / 1_000_000}.{amount / 100_000 % 10}m"
+  }
+}
+
 // Reads a price in full, as "$842,500", or in an auctioneer's shorthand, as "842.5", "842.5k",
 // "1.2" or "1.2m".
 pub fn read_price(typed: Str) -> Dollars? {

@@ -23,3 +23,7 @@ test "every price reads back from its figures and from its shorthand" (above_lea
 test "nothing that's typed causes a panic" (typed: Text) {
   expect (read_price(typed) else least_price) >= least_price
 }
+
+test "a round price reads back from its brief form" {
+  for price in 100_000..=3_000_000 by 100_000 { expect read_price(in_brief(price)) == price }
+}
