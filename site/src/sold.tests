@@ -16,6 +16,8 @@ test "the sale gives the buyer and the score, and opens at the first slip" {
   expect tab.texts(role(:tab)) == ["1 clean", "2 slip", "3 slip", "4 clean"]
   expect tab.is_visible("You kept the old step of $10,000. It's now $5,000.")
   tab.click(css("[role=tab]:last-child"))
+  expect tab.count(css(".band.selected")) == 1
+    and tab.count(css(".band:nth-child(4).selected")) == 1
   expect tab.texts(css(".review h3")) == ["A clean call after crossing a hundred thousand."]
   expect tab.texts(css(".ruling")) == ["Accepted at $897,000", "Accepted at $902,000"]
 }
@@ -25,6 +27,7 @@ test "the chart rises at each accepted bid, and marks the moments and the slips"
   tab = take_bids()
   call_with_two_slips(tab)
   expect tab.texts(css(".rule")) == ["$800k", "$900k", "$1.0m"]
+  expect tab.attribute(css(".rule", text: "$800k"), "style") == "top: 100%;"
   expect tab.attribute(css(".staircase"), "d")
     == "M0 70.0 H6.3 V65.0 H18.8 V60.0 H43.8 V57.5 H56.3 V54.0 H81.3 V51.5 H93.8 V49.0 H100"
   expect tab.attribute(css(".marker:has(.situation-step_change)"), "style")

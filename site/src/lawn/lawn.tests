@@ -1,4 +1,4 @@
-import test_tabs { css }
+import test_tabs { css, open_tab }
 import ../agent { Agent }
 import ../rules/auction { Script, Situation }
 import ../rules/bidding { Bidder }
@@ -34,5 +34,17 @@ test "the longest shouts fit on a phone's lawn" with test_tabs, Agent = WordyAge
 
     expect not tab.overflows_horizontally(css("html"))
     call(tab, "1177.5", "Anh", "1180")
+  }
+}
+
+test "each bubble is over whoever shouted it" with test_tabs {
+  set_time_limit(120s)
+  tab = open_tab("/")
+  tab.resize(1280, 800)
+  tab.set_reduced_motion(true)
+  bubbles = tab.bounding_boxes(css(".bubble"))
+  for i, name in ["anh", "carla", "effie"] {
+    figure = tab.bounding_box(css(".figure.{name}"))
+    expect figure.x < bubbles[i].x + bubbles[i].width / 2.0 < figure.x + figure.width
   }
 }

@@ -1,4 +1,4 @@
-import test_tabs { css, open_tab, wait }
+import test_tabs { browser_only, css, open_tab, wait }
 import ../agent { Agent }
 import ../trainee { SampleAgent, board, call, listen, shouts, take_bids }
 
@@ -96,6 +96,7 @@ test "a correction names one loss, the moment before it, and every ruling in the
 
   call(tab, "894", "Finn", "899")
   expect tab.texts(css(".correction h3")) == ["You lost the price after a rejected bid."]
+  expect tab.texts(css("del")) == ["$894,000", "Finn", "$899,000"]
   expect tab.texts(css(".correction p")) == [
     "You were $2,000 over, as if Finn's bid had counted. It was under the step.",
     "You called $894,000 with Finn, looking for $899,000.",
@@ -196,4 +197,25 @@ test "leaving keeps the calls that were made, and nothing else" {
   tab.click("Start the auction")
   tab.click("Take bids")
   expect tab.value("I have") == "" and not tab.is_checked("Dev")
+}
+
+test "a double click doesn't skip the correction" {
+  browser_only()
+  tab = take_bids()
+  tab.resize(1280, 800)
+  listen(tab)
+  tab.type("I have", "870")
+  tab.press("b")
+  tab.type("Looking for", "880")
+  tab.double_click("Call it")
+  expect tab.is_visible("You lost the price in plain bidding.")
+  expect tab.attribute(css(".progress"), "aria-label") == "1 of 4 called, 1 slip"
+}
+
+test "Ctrl+A in a field doesn't pick Anh" {
+  tab = take_bids()
+  tab.press("ctrl+a")
+  expect not tab.is_checked("Anh")
+  tab.press("a")
+  expect tab.is_checked("Anh")
 }

@@ -1,5 +1,5 @@
 import ./bidding { Bidder }
-import ./samples { short_auction }
+import ./samples { at, says, short_auction }
 
 fn explained(burst: Int, price: Int, holder: Bidder, ask: Int) -> Text {
   explain(Mark { burst: short_auction().bursts[burst], attempt: Call { price, holder, ask } })
@@ -32,4 +32,11 @@ test "a wrong ask is given as the step that it implies" {
     == "You asked for $2,000 more, but the step is $5,000."
   expect explained(2, 892_000, :effie, 892_000)
     == "The next bid has to be one step above the price, and the step is $5,000."
+}
+
+test "whoever only asked for a step doesn't hold the bid" {
+  var burst = Burst(at(840_000, :anh, 5_000))
+  burst.hear(says(:dev, :request_step(1_000)))
+  mark = Mark { burst, attempt: Call { price: 840_000, holder: :dev, ask: 841_000 } }
+  expect explain(mark) == "Dev only asked for a step, so it's with Anh."
 }
