@@ -1,4 +1,4 @@
-import test_tabs { browser_only, css, open_tab, wait }
+import test_tabs { css, open_tab, wait }
 import ../agent { Agent }
 import ../trainee { SampleAgent, board, call, listen, shouts, take_bids }
 
@@ -200,15 +200,16 @@ test "leaving keeps the calls that were made, and nothing else" {
 }
 
 test "a double click doesn't skip the correction" {
-  browser_only()
   tab = take_bids()
   tab.resize(1280, 800)
   listen(tab)
   tab.type("I have", "870")
   tab.press("b")
   tab.type("Looking for", "880")
+  call_button = tab.bounding_box("Call it")
   tab.double_click("Call it")
   expect tab.is_visible("You lost the price in plain bidding.")
+  expect tab.bounding_box("Carry on").overlaps(call_button)
   expect tab.attribute(css(".progress"), "aria-label") == "1 of 4 called, 1 slip"
 }
 
