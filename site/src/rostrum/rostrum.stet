@@ -89,12 +89,12 @@ view Paused(is_in_burst: Bool) {
 view Correction(mark: Mark) {
   <section class="notice correction" aria-label="Correction">
     <div><Review mark={mark}/></div>
-    // This appears where "Call it" was, so a double click or a held Enter mustn't dismiss it.
+    // This takes the focus as it appears, so an Enter that's still held mustn't press it.
     <button
       class="primary"
       aria-describedby="verdict"
       autofocus
-      on.click={if event.click_count <= 1 { session.carry_on() }}
+      on.click={session.carry_on()}
       on.keydown.enter={if event.repeat { event.prevent_default() }}
     >
       "Carry on"
