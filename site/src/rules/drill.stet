@@ -11,8 +11,22 @@ pub type Stage = briefing | listening(heard: Size) | calling | marked | sold
 // A burst and what the trainee made of it, which is none if they gave up.
 pub data Mark { burst: Burst, attempt: Call? }
 
+// The trainee had the price, its holder and the next bid. The claims here go by this, and not by
+// how the code marks a call.
+spec fn is_right(mark: Mark) -> Bool {
+  mark.attempt is some(call)
+    and call.price == mark.burst.end.price
+    and call.holder == mark.burst.end.holder
+    and call.ask == mark.burst.end.price + mark.burst.end.step
+}
+
 pub fn Mark.loss(self) -> Loss? { charge(@burst.end, @attempt) }
-pub fn Mark.is_slip(self) -> Bool { @loss() is not none }
+
+pub fn Mark.is_slip(self) -> Bool {
+  claim result == not is_right(self)
+
+  @loss() is not none
+}
 
 pub type Drill {
   pub readonly auction: Auction,
@@ -37,7 +51,12 @@ pub fn Drill.new(auction: Auction, pace: Pace) -> Drill {
 }
 
 pub fn Drill.is_in_burst(self) -> Bool { @stage is :listening(_) | :calling }
-pub fn Drill.has_just_slipped(self) -> Bool { @marks.last()?.is_slip() else false }
+
+pub fn Drill.has_just_slipped(self) -> Bool {
+  claim result == (@marks.last() is some(mark) and not is_right(mark))
+
+  @marks.last()?.is_slip() else false
+}
 
 // Goes on from the briefing or a mark, to the next burst or to the fall of the hammer.
 pub fn Drill.carry_on(edit self) {
@@ -84,8 +103,13 @@ pub fn Drill.call(edit self, attempt: Call?) -> Outcome? {
 // The position that the trainee is shown, if any. After a slip it stays up for the whole of the
 // next burst, so that hurrying past the correction can't cost them a second one.
 pub fn Drill.board(self) -> Position? {
-  claim if @marks.last() is some(mark) and mark.is_slip() { result == mark.burst.end }
+  claim if @marks.last() is some(mark) and not is_right(mark) { result == mark.burst.end }
   claim if @stage is :briefing | :marked | :listening(0) { result is not none }
+  claim if @stage is :marked { result == @marks[@marks.size - 1].burst.end }
+
+  // Otherwise it's kept up for a learner, and for nobody else once the shouting has begun.
+  spec has_begun = @stage is :calling or (@stage is :listening(heard) and heard > 0)
+  claim (result is none) == (has_begun and @pace != :learner and not @has_just_slipped())
 
   // It's just where the burst that's to be called starts from, so it can't mislead.
   claim if result is some(shown) and @marks.size < @auction.bursts.size {
@@ -107,5 +131,14 @@ pub fn Drill.heard(self) -> List<Line> {
   }
 }
 
-pub fn Drill.slips(self) -> Int { @marks.count(Mark.is_slip) }
-pub fn Drill.clean_calls(self) -> Int { @marks.size - @slips() }
+pub fn Drill.slips(self) -> Int {
+  claim result == @marks.count(mark => not is_right(mark))
+
+  @marks.count(Mark.is_slip)
+}
+
+pub fn Drill.clean_calls(self) -> Int {
+  claim result == @marks.count(is_right)
+
+  @marks.size - @slips()
+}

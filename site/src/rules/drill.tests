@@ -33,6 +33,21 @@ test "the board goes blank during a burst, except for a learner or after a slip"
   expect drill.board() == at(880_000, :carla, 10_000)
 }
 
+test "losing the bidder or the step, or giving up, keeps the board up too" {
+  var drill = Drill(short_auction(), :hot)
+  listen(edit drill)
+  _ = drill.call(
+    each(
+      some(Call { price: 880_000, holder: :bruce, ask: 890_000 }),
+      some(Call { price: 880_000, holder: :carla, ask: 885_000 }),
+      none,
+    )
+  )
+  listen(edit drill)
+  expect drill.board() == at(880_000, :carla, 10_000)
+  expect drill.slips() == 1 and drill.clean_calls() == 0
+}
+
 test "a burst that's rewound is heard again from its start" {
   var drill = Drill(short_auction(), :hot)
   listen(edit drill)
