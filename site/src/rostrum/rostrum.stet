@@ -2,7 +2,6 @@
 import ../lawn/lawn { Lawn }
 import ../report/review { Review }
 import ../rules/amounts { in_figures }
-import ../rules/auction { Line }
 import ../rules/bidding { Position }
 import ../rules/drill { Drill, Mark }
 import ../session
@@ -17,7 +16,7 @@ pub view Rostrum(drill: Drill) {
   <div class="panel rostrum">
     <Lawn
       lot={session.lot}
-      lines={in_the_air(drill)}
+      lines={drill.in_the_air()}
       shows_rulings={drill.pace == :learner}
       picked={call_form.holder}
       can_pick={session.is_running}
@@ -38,12 +37,6 @@ pub view Rostrum(drill: Drill) {
       }
     </div>
   </div>
-}
-
-// A learner's shouts stay up until they've called. Anyone else's are gone when the next comes.
-fn in_the_air(drill: Drill) -> List<Line> {
-  if drill.pace == :learner and drill.is_in_burst() { return drill.heard() }
-  if drill.stage is :listening(_) and drill.heard().last() is some(line) { [line] } else { [] }
 }
 
 fn prompt(drill: Drill) -> Text {

@@ -33,6 +33,8 @@ pub type Burst {
 
 pub fn Burst.new(start: Position) -> Burst { Burst { start, lines: [], end: start } }
 
+pub spec fn shouts_of(lines: [Line]) -> [Shout] { lines.map(line => line.shout) }
+
 pub fn Burst.hear(edit self, shout: Shout) {
   claim @start == old @start
   claim @lines == old @lines + [Line { before: old @end, shout }]
@@ -82,13 +84,21 @@ pub type Auction { pub readonly opening: Position, pub readonly bursts: List<Bur
 pub data Script { opening: Position, bursts: List<List<Shout>> }
 
 pub fn Auction.new(script: Script) -> Auction {
+  // No shout is lost, added or moved.
+  claim result.opening == script.opening and result.bursts.size == script.bursts.size
+  claim every i, burst in result.bursts { shouts_of(burst.lines) == script.bursts[i] }
+
   var auction = Auction { opening: script.opening, bursts: [] }
   for shouts in script.bursts { auction.add_burst(shouts) }
   auction
 }
 
 // The position once every burst has been heard.
-pub fn Auction.close(self) -> Position { @bursts.last()?.end else @opening }
+pub fn Auction.close(self) -> Position {
+  claim result == if @bursts.is_empty() { @opening } else { @bursts[@bursts.size - 1].end }
+
+  @bursts.last()?.end else @opening
+}
 
 fn Auction.add_burst(edit self, shouts: [Shout]) {
   var burst = Burst(@close())

@@ -1,7 +1,7 @@
 // One run through an auction. Each burst is heard, called and marked, in that order, and any move
 // that's made out of turn does nothing.
-import ./auction { Auction, Burst, Line }
-import ./bidding { Position }
+import ./auction { Auction, Burst, Line, shouts_of }
+import ./bidding { Position, Shout }
 import ./marking { Call, Loss, charge }
 import ./pace { Pace }
 import ./record { Outcome }
@@ -45,8 +45,27 @@ pub type Drill {
     :marked => not @marks.is_empty()
     :sold => @marks.size == @auction.bursts.size
   }
+  // No move changes the auction, and none takes back or changes a mark.
+  claim every method { @auction == old @auction and @pace == old @pace }
+  claim every method { (old @marks).is_prefix_of(@marks) }
+  // Nobody is marked on a bid that they didn't hear. A burst starts with no shouts, they come out
+  // one at a time, the trainee's turn comes after the last, and only then can there be a mark.
+  claim every method {
+    match @stage {
+      :listening(heard) => heard == 0 or old @stage == @stage or old @stage == :listening(heard - 1)
+      :calling =>
+        old @stage == :calling or old @stage == :listening(@auction.bursts[@marks.size].lines.size)
+      else => true
+    }
+  }
+  claim every method {
+    @marks.size == old @marks.size
+      or (@marks.size == old @marks.size + 1 and old @stage == :calling and @stage == :marked)
+  }
 
 pub fn Drill.new(auction: Auction, pace: Pace) -> Drill {
+  claim result.auction == auction and result.pace == pace and result.stage == :briefing
+
   Drill { auction, pace, marks: [], stage: :briefing }
 }
 
@@ -60,7 +79,11 @@ pub fn Drill.has_just_slipped(self) -> Bool {
 
 // Goes on from the briefing or a mark, to the next burst or to the fall of the hammer.
 pub fn Drill.carry_on(edit self) {
-  claim @marks == old @marks and @auction == old @auction
+  claim @marks == old @marks
+  claim @stage == match old @stage {
+    :briefing | :marked => if @marks.size < @auction.bursts.size { :listening(0) } else { :sold }
+    else => old @stage
+  }
 
   if @stage is not :briefing | :marked { return }
   @stage = if @marks.size == @auction.bursts.size { :sold } else { :listening(0) }
@@ -68,7 +91,17 @@ pub fn Drill.carry_on(edit self) {
 
 // Lets the next shout out. After the last one, it's the trainee's turn.
 pub fn Drill.hear_next(edit self) {
-  claim @marks == old @marks and @auction == old @auction
+  claim @marks == old @marks
+  claim if old @stage is :listening(_) {
+    spec lines = @auction.bursts[@marks.size].lines
+    if old @heard() == lines {
+      @stage == :calling
+    } else {
+      @stage is :listening(_) and @heard() == old @heard() + [lines[old @heard().size]]
+    }
+  } else {
+    @stage == old @stage
+  }
 
   :listening(heard) = @stage else return
   has_more = heard < @auction.bursts[@marks.size].lines.size
@@ -77,7 +110,8 @@ pub fn Drill.hear_next(edit self) {
 
 // A burst that was interrupted is heard again from its start.
 pub fn Drill.rewind(edit self) {
-  claim @marks == old @marks and @auction == old @auction
+  claim @marks == old @marks
+  claim @stage == if old @stage is :listening(_) | :calling { :listening(0) } else { old @stage }
 
   if @is_in_burst() { @stage = :listening(0) }
 }
@@ -123,12 +157,34 @@ pub fn Drill.board(self) -> Position? {
 
 // The shouts of this burst that have been let out so far, or all those of the one just marked.
 pub fn Drill.heard(self) -> List<Line> {
+  claim if @stage is :listening(heard) {
+    result.size == heard and result.is_prefix_of(@auction.bursts[@marks.size].lines)
+  }
+
+  claim if @stage is :calling { result == @auction.bursts[@marks.size].lines }
+  claim if @stage is :marked { result == @auction.bursts[@marks.size - 1].lines }
+  claim if @stage is :briefing | :sold { result.is_empty() }
+
   match @stage {
     :briefing | :sold => []
     :listening(heard) => @auction.bursts[@marks.size].lines[..heard].list()
     :calling => @auction.bursts[@marks.size].lines
     :marked => @marks[@marks.size - 1].burst.lines
   }
+}
+
+// The shouts that are up on the lawn. A learner's stay up until they've called, and anyone else's
+// are gone when the next comes.
+pub fn Drill.in_the_air(self) -> List<Line> {
+  claim match @stage {
+    :listening(heard) if heard > 0 => result
+      == @auction.bursts[@marks.size].lines[if @pace == :learner { 0 } else { heard - 1 }..heard]
+    :calling if @pace == :learner => result == @auction.bursts[@marks.size].lines
+    else => result.is_empty()
+  }
+
+  if @pace == :learner and @is_in_burst() { return @heard() }
+  if @stage is :listening(_) and @heard().last() is some(line) { [line] } else { [] }
 }
 
 pub fn Drill.slips(self) -> Int {
@@ -141,4 +197,37 @@ pub fn Drill.clean_calls(self) -> Int {
   claim result == @marks.count(is_right)
 
   @marks.size - @slips()
+}
+
+// Where someone would be who started from a position, and followed each of these shouts.
+spec fn followed(from: Position, shouts: [Shout]) -> Position {
+  last = shouts.last() else return from
+  followed(from, shouts[..shouts.size - 1]).after(last)
+}
+
+// One mistake is charged only once. Whatever a trainee got wrong last time, the board is up for
+// their next call, and following what they've heard from there leads to the position that they're
+// marked against.
+pub proof fn slip_is_not_charged_again(drill: Drill, shown: Position?, heard: List<Line>) {
+  require drill.stage is :calling and drill.marks.last() is some(mark) and not is_right(mark)
+  require shown == drill.board() and heard == drill.heard()
+  require every line in heard { line.after() returns _ }  // The price doesn't overflow.
+
+  spec burst = drill.auction.bursts[drill.marks.size]
+  claim shown is some(position) and followed(position, shouts_of(heard)) == burst.end
+
+  shouts_lead_to_line(burst, burst.lines.size)
+}
+
+proof fn shouts_lead_to_line(burst: Burst, count: Size) {
+  require count <= burst.lines.size
+  require every line in burst.lines { line.after() returns _ }
+
+  claim followed(burst.start, shouts_of(burst.lines[..count]))
+    == if count == burst.lines.size { burst.end } else { burst.lines[count].before }
+
+  if count > 0 {
+    shouts_lead_to_line(burst, count - 1)
+    prove shouts_of(burst.lines[..count])[..count - 1] == shouts_of(burst.lines[..count - 1])
+  }
 }

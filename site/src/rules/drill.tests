@@ -1,4 +1,4 @@
-import ./samples { at, short_auction }
+import ./samples { at, short_auction, short_script }
 
 fn listen(edit drill: Drill) {
   drill.carry_on()
@@ -46,6 +46,20 @@ test "losing the bidder or the step, or giving up, keeps the board up too" {
   listen(edit drill)
   expect drill.board() == at(880_000, :carla, 10_000)
   expect drill.slips() == 1 and drill.clean_calls() == 0
+}
+
+test "every shout of the script is in the air in its turn, before the call is due" {
+  var drill = Drill(short_auction(), each(Pace.all))
+  for shouts in short_script().bursts {
+    drill.carry_on()
+    for shout in shouts {
+      drill.hear_next()
+      expect drill.stage is :listening(_) and drill.in_the_air().last()?.shout == shout
+    }
+
+    drill.hear_next()
+    expect drill.call(none) is not none
+  }
 }
 
 test "a burst that's rewound is heard again from its start" {
