@@ -11,6 +11,13 @@ pub SampleAgent is Agent {
   fn list_auction(self, _mix: List<Situation>, _pace: Pace) -> Script { short_script() }
 }
 
+// Lists whatever auction a test has written.
+pub data ScriptedAgent { script: Script }
+
+pub ScriptedAgent is Agent {
+  fn list_auction(self, _mix: List<Situation>, _pace: Pace) -> Script { @script }
+}
+
 pub fn take_bids(pace: Str = "Saturday") -> BrowserTab {
   tab = open_tab("/")
   tab.click(pace)

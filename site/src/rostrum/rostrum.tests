@@ -1,6 +1,8 @@
 import test_tabs { css, open_tab, wait }
 import ../agent { Agent }
-import ../trainee { SampleAgent, board, call, listen, shouts, take_bids }
+import ../rules/auction { Script }
+import ../rules/samples { at, says }
+import ../trainee { SampleAgent, ScriptedAgent, board, call, listen, shouts, take_bids }
 
 with test_tabs, Agent = SampleAgent {}
 
@@ -104,6 +106,34 @@ test "a correction names one loss, the moment before it, and every ruling in the
   ]
   expect tab.is_visible("From $885,000 with Dev, in steps of $5,000")
   expect tab.texts(css(".ruling")) == ["Accepted at $892,000", "Rejected: under the step"]
+}
+
+const bad_bids = Script {
+  opening: at(840_000, :anh, 5_000),
+  bursts: [
+    [
+      says(:anh, :raise(10_000)), says(:bruce, :full_price(840_000)),
+      says(:carla, :full_price(842_000)),
+    ],
+  ],
+}
+
+test "each rejected bid is shown with its own reason"
+    with Agent = ScriptedAgent { script: bad_bids } {
+  reasons: List<Text> = [
+    "Rejected: against their own bid",
+    "Rejected: no higher than the price",
+    "Rejected: under the step",
+  ]
+  tab = take_bids(pace: "Learner")
+  listen(tab)
+  expect tab.texts(css(".bubble .rejected")) == reasons
+  call(tab, "842", "Carla", "847")
+  expect tab.texts(css(".replay .rejected .ruling")) == reasons
+  expect tab.is_visible(
+    "You were $2,000 over, as if Carla's bid had counted. It was under the step."
+  )
+  expect board(tab) == ["$840,000", "Anh", "$5,000", "$845,000"]
 }
 
 test "giving up shows the true position, and clears a half-typed call" {

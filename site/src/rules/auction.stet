@@ -71,7 +71,16 @@ pub fn Burst.moments(self) -> List<Situation> {
 }
 
 // What a slip after this burst is put down to. A burst is composed to have one moment at most.
-pub fn Burst.situation(self) -> Situation { @moments().first() else :plain }
+pub fn Burst.situation(self) -> Situation {
+  // A slip is never put down to a moment that didn't come up, or to plain bidding when one did.
+  claim if @moments().is_empty() { result == :plain } else { @moments().has(result) }
+
+  // If there were several, a change of step comes first, and then a rejected bid.
+  claim if @moments().has(:step_change) { result == :step_change }
+  claim if @moments().has(:rejection) { result != :crossing }
+
+  @moments().first() else :plain
+}
 
 pub type Auction { pub readonly opening: Position, pub readonly bursts: List<Burst> }
   // Each burst starts where the last one ended, so the price follows from every accepted bid.

@@ -30,6 +30,14 @@ test "a rejected bid doesn't cross into the next hundred thousand" {
   expect burst.moments() == [:rejection]
 }
 
+test "a burst with several moments is put down to just one of them" {
+  (start, crosses, is_late) =
+    (at(895_000, :anh, 5_000), says(:dev, :nod), says(:finn, :full_price(900_000)))
+  expect burst_of(start, [crosses, is_late]).situation() == :rejection
+  expect burst_of(start, [crosses, is_late, says(:anh, :request_step(1_000))]).situation()
+    == :step_change
+}
+
 test "asking for the step that's already in use changes nothing" {
   expect burst_of(at(840_000, :anh, 5_000), [says(:dev, :request_step(5_000))]).moments() == []
 }

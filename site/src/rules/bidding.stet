@@ -48,6 +48,16 @@ pub fn Position.rule_on(self, shout: Shout) -> Ruling {
     :request_step(step) => result == :step_granted(step)
   }
 
+  // The reason that's given is true. The holder is told it's their own bid, whatever its amount.
+  claim if result is :rejected(fault) {
+    spec is_no_higher = shout.offer is :full_price(price) and price <= @price
+    match fault {
+      :own_bid => not is_rival
+      :too_late => is_rival and is_no_higher
+      :under_step => is_rival and not is_no_higher
+    }
+  }
+
   match shout.offer {
     :nod => @rule_on_bid(shout.bidder, @ask())
     :raise(by) => @rule_on_bid(shout.bidder, @price + by)
