@@ -12,9 +12,19 @@ pub Outcome is Json
 
 pub data Tally { calls: Size, slips: Size } where slips <= calls
 
-// Rounded to the nearest whole number.
+// Rounded to the nearest whole number, with a half going up.
 pub fn Tally.percent(self) -> Int {
   claim 0 <= result <= 100
+  claim if @calls == 0 {
+    result == 0
+  } else {
+    -@calls < 2 * (result * @calls - 100 * @slips) <= @calls
+  }
+
+  // In a record of twenty calls, rounding never hides a slip, or makes one up.
+  claim if @calls <= 20 {
+    if @slips == 0 { result == 0 } else { result >= 5 }
+  }
 
   if @calls == 0 { 0 } else { (200 * @slips + @calls) / (2 * @calls) }
 }
@@ -24,21 +34,44 @@ pub Record is Json
 
 // The calls that were made in a situation, oldest first.
 pub fn Record.calls_in(self, situation: Situation) -> List<Outcome> {
+  claim result == @outcomes.filter(outcome => outcome.situation == situation)
+
   @outcomes.filter(outcome => outcome.situation == situation)
 }
 
 pub fn Record.tally(self, situation: Situation) -> Tally {
+  claim result.calls == @outcomes.count(it => it.situation == situation)
+  claim result.slips == @outcomes.count(it => it.situation == situation and it.loss is not none)
+
   calls = @calls_in(situation)
   Tally { calls: calls.size, slips: calls.count(call => call.loss is not none) }
 }
 
 pub fn Record.losses(self, situation: Situation, loss: Loss) -> Int {
+  claim result == @outcomes.count(it => it.situation == situation and it.loss == loss)
+
   @calls_in(situation).count(call => call.loss == loss)
 }
 
 pub fn Record.note(edit self, outcome: Outcome) {
-  if @calls_in(outcome.situation).size >= calls_kept
+  // The call is filed under its own situation, which keeps its latest twenty.
+  spec earlier = old @calls_in(outcome.situation)
+  claim @calls_in(outcome.situation) == earlier[max(0, earlier.size - 19)..] + [outcome]
+  claim every other: Situation {
+    if other != outcome.situation { @calls_in(other) == old @calls_in(other) }
+  }
+
+  while @calls_in(outcome.situation).size >= calls_kept
       and @outcomes.find_where(other => other.situation == outcome.situation) is some(oldest) {
+    spec kept = @calls_in(outcome.situation)
+
+    invariant min(19, earlier.size) <= kept.size <= earlier.size
+    invariant kept == earlier[earlier.size - kept.size..]
+    invariant every other: Situation {
+      if other != outcome.situation { @calls_in(other) == old @calls_in(other) }
+    }
+
+    proof removing_oldest(@outcomes, oldest)
     _ = @outcomes.remove(oldest)
   }
 
@@ -47,6 +80,29 @@ pub fn Record.note(edit self, outcome: Outcome) {
 
 // The situations that tie for the highest rate of slips. There are none until there's a slip.
 pub fn Record.weakest(self) -> List<Situation> {
+  claim every situation: Situation {
+    spec rate = @tally(situation).percent()
+    result.has(situation)
+      == (rate > 0 and every other: Situation { @tally(other).percent() <= rate })
+  }
+
   worst = Situation.all.map(situation => @tally(situation).percent()).max() else 0
   Situation.all.filter(situation => worst > 0 and @tally(situation).percent() == worst)
+}
+
+// Removing a situation's oldest call takes the first off its calls, and leaves the others' alone.
+proof fn removing_oldest(outcomes: [Outcome], oldest: Size) {
+  require oldest < outcomes.size
+  require every i in 0..oldest { outcomes[i].situation != outcomes[oldest].situation }
+
+  claim every situation: Situation {
+    spec before = outcomes.filter(it => it.situation == situation)
+    outcomes.without(oldest).filter(it => it.situation == situation)
+      == if situation == outcomes[oldest].situation { before[1..] } else { before }
+  }
+
+  prove outcomes == outcomes[..oldest] + [outcomes[oldest]] + outcomes[oldest + 1..]
+  prove outcomes.without(oldest) == outcomes[..oldest] + outcomes[oldest + 1..]
+
+  filter_none(outcomes[..oldest], it => it.situation == outcomes[oldest].situation)
 }

@@ -34,6 +34,12 @@ test "twenty clean calls wipe out the old slips in that situation alone" {
   expect record.tally(:rejection) == Tally { calls: 1, slips: 1 }
 }
 
+test "a saved record that's too long is cut back to twenty at its next call" {
+  var record = Record { outcomes: List.filled(25, Outcome { situation: :plain, loss: :price }) }
+  note_many(edit record, :plain, none, 1)
+  expect record.tally(:plain) == Tally { calls: 20, slips: 19 }
+}
+
 test "the record is the last twenty calls in each situation" (some_outcomes: List<Outcome>) {
   outcomes = some_outcomes.flat_map(outcome => List.filled(7, outcome))
   var record = Record {}
