@@ -7,6 +7,9 @@ pub const burst_count = 12
 // Every situation keeps coming up, or the record could never show that it had got worse.
 const least_of_each = 2
 
+spec fn rate(record: Record, situation: Situation) -> Int { record.tally(situation).percent() }
+spec fn bursts(mix: [Situation], situation: Situation) -> Int { mix.count(it => it == situation) }
+
 // The situation of each burst, in no particular order.
 pub fn mix_for(record: Record) -> List<Situation> {
   claim result.size == 12
@@ -18,6 +21,15 @@ pub fn mix_for(record: Record) -> List<Situation> {
       if record.tally(worse).percent() > record.tally(better).percent() {
         result.count(it => it == worse) >= result.count(it => it == better)
       }
+    }
+  }
+
+  // The four spare bursts go in proportion to the rates, each plus one. No situation holds a spare
+  // that another has a better right to, which settles the mix, apart from ties.
+  claim every holder: Situation {
+    every other: Situation {
+      (rate(record, other) + 1) * (bursts(result, holder) - 2)
+        <= (rate(record, holder) + 1) * (bursts(result, other) - 1)
     }
   }
 
@@ -39,6 +51,67 @@ pub fn mix_for(record: Record) -> List<Situation> {
   mix
 }
 
+// A weak spot isn't passed over. The worst gets more bursts than any other where
+// the trainee slips well under half as often. If it's the only one, it gets half the auction.
+pub proof fn worst_spot_is_drilled(record: Record, worst: Situation, other: Situation) {
+  require every situation: Situation { rate(record, situation) <= rate(record, worst) }
+
+  spec mix = mix_for(record)
+  claim if rate(record, worst) > 2 * rate(record, other) + 1 {
+    bursts(mix, worst) > bursts(mix, other)
+  }
+
+  claim if rate(record, worst) >= 5
+      and every it: Situation { it == worst or rate(record, it) == 0 } {
+    bursts(mix, worst) == 6
+  }
+
+  counts_add_up(mix)
+  prove every it: Situation {
+    keeps_up(rate(record, worst), bursts(mix, worst), rate(record, it), bursts(mix, it))
+  } by {
+    proportion_keeps_up(rate(record, worst), bursts(mix, worst), rate(record, it), bursts(mix, it))
+  }
+
+  prove bursts(mix, worst) >= 3 by { cases worst }
+}
+
+// Nor is one made up.
+pub proof fn even_record_gets_even_mix(record: Record, situation: Situation) {
+  require every other: Situation { rate(record, other) == rate(record, situation) }
+
+  claim bursts(mix_for(record), situation) == 3
+
+  spec mix = mix_for(record)
+  counts_add_up(mix)
+  prove every a: Situation {
+    every b: Situation { bursts(mix, b) <= bursts(mix, a) + 1 }
+  } by {
+    proportion_keeps_up(rate(record, a), bursts(mix, a), rate(record, b), bursts(mix, b))
+  }
+}
+
+spec fn keeps_up(high: Int, high_bursts: Int, low: Int, low_bursts: Int) -> Bool {
+  low_bursts <= high_bursts + 1
+    and (high <= 2 * low + 1 or high_bursts == 2 or low_bursts < high_bursts)
+    and (high < 5 or low > 0 or high_bursts > 6 or low_bursts == 2)
+}
+
+proof fn proportion_keeps_up(high: Int, high_bursts: Int, low: Int, low_bursts: Int) {
+  require 0 <= low <= high and high_bursts >= 2 and low_bursts >= 2
+  require (high + 1) * (low_bursts - 2) <= (low + 1) * (high_bursts - 1)
+
+  claim keeps_up(high, high_bursts, low, low_bursts)
+}
+
+proof fn counts_add_up(mix: [Situation]) {
+  claim bursts(mix, :step_change)
+      + bursts(mix, :rejection)
+      + bursts(mix, :crossing)
+      + bursts(mix, :plain)
+    == mix.size
+}
+
 type Percent = Int where 0 <= it <= 100
 
 // Deals the spare bursts one at a time, each to the situation that has the highest rate of slips
@@ -54,10 +127,29 @@ fn share_out(rates: [Percent; 4]) -> [Int; 4] {
     }
   }
 
+  claim every i in 0..4 {
+    every j in 0..4 {
+      (rates[j] + 1) * (result[i] - 2) <= (rates[i] + 1) * (result[j] - 1)
+    }
+  }
+
   var spares = [0; 4]
-  for _ in 0..burst_count - 4 * least_of_each {
+  for dealt in 0..burst_count - 4 * least_of_each {
+    invariant spares[0] + spares[1] + spares[2] + spares[3] == dealt
+    invariant every i in 0..4 { 0 <= spares[i] <= dealt }
+    invariant every i in 0..4 {
+      every j in 0..4 {
+        (rates[j] + 1) * spares[i] <= (rates[i] + 1) * (spares[j] + 1)
+      }
+    }
+
     var neediest = 0
     for i in 1..4 {
+      invariant 0 <= neediest < i
+      invariant every j in 0..i {
+        (rates[j] + 1) * (spares[neediest] + 1) <= (rates[neediest] + 1) * (spares[j] + 1)
+      }
+
       if (rates[i] + 1) * (spares[neediest] + 1) > (rates[neediest] + 1) * (spares[i] + 1) {
         neediest = i
       }
