@@ -10,12 +10,25 @@ const most_drafts = 100
 // What a burst is meant to be.
 data Slot { situation: Situation, shouts: Int }
 
+// Each situation has as many bursts as the mix asks for, and no burst has two kinds of moment.
+spec fn is_built_around(auction: Auction, mix: [Situation]) -> Bool {
+  every burst in auction.bursts { burst.moments().size <= 1 } and every situation: Situation {
+    auction.bursts.count(burst => burst.situation() == situation)
+      == mix.count(it => it == situation)
+  }
+}
+
 // A draft can go astray, as when its price runs into the next hundred thousand too soon, so each is
 // checked against its plan. If they all did, the last would still be a sound auction, because its
 // rulings and its moments are read from its shouts.
 pub fn compose(mix: [Situation], pace: Pace, seed: Int) -> Script {
+  claim result.bursts.size == mix.size
+  claim if draft.calls.size < 100 { is_built_around(Auction(result), mix) }
+
   var rng = random.new(seed), drafts = 0
   loop {
+    invariant drafts == draft.calls.size
+
     slots = plan(edit rng, mix, pace)
     script = draft(edit rng, slots)
     drafts += 1
@@ -31,10 +44,28 @@ fn follows(auction: Auction, slots: [Slot]) -> Bool {
 
 // Spreads each situation loosely over the whole auction, after a plain burst to warm up on.
 fn plan(edit rng: Rng, mix: [Situation], pace: Pace) -> List<Slot> {
+  claim result.size == mix.size
+  claim every situation: Situation {
+    result.count(slot => slot.situation == situation) == mix.count(it => it == situation)
+  }
+
   var timed = List<(Int, Slot)>()
-  for situation in Situation.all {
+  for done, situation in Situation.all {
+    invariant timed.size == mix.count(it => Int(it) < done)
+    invariant every kind: Situation {
+      timed.count(it => it.1.situation == kind)
+        == if Int(kind) < done { mix.count(it => it == kind) } else { 0 }
+    }
+
+    spec earlier = timed
     count = mix.count(it => it == situation)
     for nth in 0..count {
+      invariant timed.size == earlier.size + nth
+      invariant every kind: Situation {
+        timed.count(it => it.1.situation == kind)
+          == earlier.count(it => it.1.situation == kind) + if kind == situation { nth } else { 0 }
+      }
+
       time = if situation == :plain and nth == 0 {
         -1
       } else {
@@ -50,6 +81,8 @@ fn plan(edit rng: Rng, mix: [Situation], pace: Pace) -> List<Slot> {
 }
 
 fn draft(edit rng: Rng, slots: [Slot]) -> Script {
+  claim result.bursts.size == slots.size
+
   opening = Position {
     price: rng.between(6, 9) * hundred_thousand + rng.below(7) * 10_000,
     holder: Bidder.all[rng.below(Bidder.all.size)],

@@ -1,3 +1,4 @@
+import ./listener { Listener }
 import ./wording { words_of }
 
 // Two of each situation, and four spares dealt in every way that they can be.
@@ -45,6 +46,42 @@ test "any seed gives such an auction" (seed: Int, pace: Pace, choice: u8) {
   mixes = every_mix()
   mix = mixes[choice % mixes.size]
   expect_built_around(compose(mix, pace, seed), mix, pace)
+}
+
+// The claim on compose stops at a hundred drafts. At this rate, all of them would go astray in
+// fewer than one auction in a million million.
+test "a quarter or more of the drafts follow their plan, whatever the mix" {
+  set_time_limit(120s)
+  pace = each(Pace.all)
+  for i, mix in every_mix() {
+    var rng = random.new(i), kept = 0
+    for _ in 0..60 {
+      slots = plan(edit rng, mix, pace)
+      if follows(Auction(draft(edit rng, slots)), slots) { kept += 1 }
+    }
+
+    expect kept >= 15
+  }
+}
+
+fn any_auction(seed: Int, pace: Pace, choice: u8) -> Auction {
+  mixes = every_mix()
+  Auction(compose(mixes[choice % mixes.size], pace, seed))
+}
+
+test "the crowd's words alone give the true position after every shout" (
+  seed: Int,
+  pace: Pace,
+  choice: u8,
+) {
+  auction = any_auction(seed, pace, choice)
+  opening = auction.opening
+  var listener = Listener { price: opening.price, holder: opening.holder.label, step: opening.step }
+  for line in auction.bursts.flat_map(burst => burst.lines) {
+    listener.hear("{line.shout.bidder.label} {words_of(line)}")
+    truth = line.after()
+    expect listener == Listener { price: truth.price, holder: truth.holder.label, step: truth.step }
+  }
 }
 
 test "an auction has nods, raises, full prices and requests, and every kind of bad bid turns up" {
