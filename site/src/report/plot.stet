@@ -1,6 +1,6 @@
 // Where things go on the chart of an auction, in percent from its top left. Each burst gets an
 // equal width, and its shouts are spread evenly across that.
-import ../rules/auction { Auction, Line, Situation, hundred_thousand, next_hundred }
+import ../rules/auction { Auction, Situation, hundred_thousand, next_hundred }
 
 pub data Point { x: F64, y: F64 }
 pub data Rule { price: Int, y: F64 }
@@ -22,7 +22,7 @@ pub fn plot(auction: Auction) -> Plot {
       x = 100.0 * (F64(i) + (F64(j) + 0.5) / F64(burst.lines.size)) / F64(auction.bursts.size)
       at = Point { x, y: depth(line.after().price, low, high) }
       if line.is_accepted() { drawn.corners.push(at) }
-      if moment_of(line) is some(situation) { drawn.markers.push(Marker { at, situation }) }
+      if line.moment() is some(situation) { drawn.markers.push(Marker { at, situation }) }
     }
   }
 
@@ -36,10 +36,3 @@ pub fn Plot.staircase(self) -> Text {
 }
 
 fn depth(price: Int, low: Int, high: Int) -> F64 { 100.0 * F64(high - price) / F64(high - low) }
-
-fn moment_of(line: Line) -> Situation? {
-  if line.changes_step() { return :step_change }
-  if line.is_rejected() { return :rejection }
-  if line.after().price >= next_hundred(line.before.price) { return :crossing }
-  none
-}

@@ -56,6 +56,19 @@ pub fn next_hundred(price: Dollars) -> Dollars {
   (price / hundred_thousand + 1) * hundred_thousand
 }
 
+// The moment that this one shout is, if any. No shout can be two of them.
+pub fn Line.moment(self) -> Situation? {
+  claim (result == :step_change) == (@after().step != @before.step)
+  claim (result == :rejection) == (@ruling() is :rejected(_))
+  claim (result == :crossing) == (@after().price / 100_000 > @before.price / 100_000)
+  claim result != :plain
+
+  if @changes_step() { return :step_change }
+  if @is_rejected() { return :rejection }
+  if @after().price >= next_hundred(@before.price) { return :crossing }
+  none
+}
+
 // Every moment that came up in this burst. It's read from what happened, and not from a plan.
 pub fn Burst.moments(self) -> List<Situation> {
   claim result.has(:step_change) == any line in @lines { line.after().step != line.before.step }

@@ -10,12 +10,13 @@ const most_drafts = 100
 // What a burst is meant to be.
 data Slot { situation: Situation, shouts: Int }
 
-// Each situation has as many bursts as the mix asks for, and no burst has two kinds of moment.
+// Each situation has as many bursts as the mix asks for, and no burst has two moments.
 spec fn is_built_around(auction: Auction, mix: [Situation]) -> Bool {
-  every burst in auction.bursts { burst.moments().size <= 1 } and every situation: Situation {
-    auction.bursts.count(burst => burst.situation() == situation)
-      == mix.count(it => it == situation)
-  }
+  every burst in auction.bursts { burst.lines.count(line => line.moment() is not none) <= 1 }
+    and every situation: Situation {
+      auction.bursts.count(burst => burst.situation() == situation)
+        == mix.count(it => it == situation)
+    }
 }
 
 // A draft can go astray, as when its price runs into the next hundred thousand too soon, so each is
@@ -38,7 +39,7 @@ pub fn compose(mix: [Situation], pace: Pace, seed: Int) -> Script {
 
 // With only one moment to a burst, there's no doubt which moment a slip followed.
 fn follows(auction: Auction, slots: [Slot]) -> Bool {
-  auction.bursts.all(burst => burst.moments().size <= 1)
+  auction.bursts.all(burst => burst.lines.count(line => line.moment() is not none) <= 1)
     and auction.bursts.map(Burst.situation) == slots.map(slot => slot.situation)
 }
 

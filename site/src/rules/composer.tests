@@ -84,6 +84,35 @@ test "the crowd's words alone give the true position after every shout" (
   }
 }
 
+fn expect_one_moment_each(auction: Auction) {
+  for burst in auction.bursts {
+    var has_come = false
+    for line in burst.lines {
+      has_crossed = line.after().price / 100_000 > line.before.price / 100_000
+      is_moment = line.changes_step() or line.is_rejected() or has_crossed
+      expect not (has_come and is_moment)
+
+      // A full price would do the carrying for the trainee, or let one who was lost catch up.
+      if has_come or has_crossed { expect line.shout.offer is :nod | :raise(_) }
+      if line.shout.offer is :raise(by) { expect by <= 20_000 }
+      if is_moment { has_come = true }
+    }
+  }
+}
+
+test "a burst's moment comes up once, and no full price gives it away" (
+  seed: Int,
+  pace: Pace,
+  choice: u8,
+) {
+  expect_one_moment_each(any_auction(seed, pace, choice))
+}
+
+// This auction used to have "Ten more!" to $900,000, and then "Another one hundred thousand!".
+test "a burst that crosses too soon doesn't cross again" {
+  expect_one_moment_each(any_auction(8, :saturday, 25))
+}
+
 test "an auction has nods, raises, full prices and requests, and every kind of bad bid turns up" {
   lines = [1, 2, 3, 4, 5]
     .flat_map(seed => Auction(compose(every_mix()[14], :saturday, seed)).bursts)
