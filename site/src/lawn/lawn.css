@@ -87,12 +87,18 @@
   .name { padding-inline: 0.4rem; font-size: 0.75rem; }
 }
 
+/* A shout that's repeated word for word only shows by coming up afresh, so it fades if it mayn't move. */
+@media (prefers-reduced-motion: reduce) {
+  .shouts li { animation: appear 200ms ease-in; }
+}
+
 @media (prefers-reduced-motion: no-preference) {
   .shouts li { animation: pop 140ms ease-out; transform-origin: var(--across) bottom; }
   .sticker { animation: slap 260ms ease-in; }
   .buyer { animation: cheer 280ms 6 alternate ease-out; }
 }
 
+@keyframes appear { from { opacity: 0; } }
 @keyframes pop { from { opacity: 0; scale: 0.7; } }
 @keyframes slap { from { opacity: 0; scale: 2.4; } }
 @keyframes cheer { to { translate: 0 -8%; } }

@@ -7,10 +7,12 @@ import ./figure { Figure, Pose }
 import ./lot { Lot }
 import ./scenery { Scenery }
 
-// `lines` are the shouts that are in the air, oldest first.
+// `lines` are the shouts that are in the air, oldest first, and `faded` is how many came before
+// them in their burst.
 pub view Lawn(
   lot: Lot,
   lines: List<Line>,
+  faded: Int = 0,
   buyer: Bidder? = none,
   shows_rulings: Bool = false,
   picked: Bidder? = none,
@@ -22,7 +24,8 @@ pub view Lawn(
     <p class="address">{lot.address}</p>
     if buyer is not none { <p class="sticker">"Sold"</p> }
     <ol class="shouts" aria-label="Shouts" aria-live="polite">
-      for i, line in lines key (i, line) {
+      // Each shout has a bubble of its own, whose coming up is all that shows a repeated one.
+      for i, line in lines key faded + i {
         <li style.--across="{percent_across(line.shout.bidder)}%">
           <p class="bubble">
             <small>"{line.shout.bidder.label} "</small>

@@ -1,10 +1,10 @@
-import test_tabs { css, open_tab }
+import test_tabs { css, open_tab, wait }
 import ../agent { Agent }
 import ../rules/auction { Script, Situation }
 import ../rules/bidding { Bidder }
 import ../rules/pace { Pace }
 import ../rules/samples { at, says }
-import ../trainee { call, listen, take_bids }
+import ../trainee { ScriptedAgent, call, listen, shouts, take_bids }
 
 // Each bidder in turn makes the longest shouts that the crowd has, which are rejected after the
 // first.
@@ -46,5 +46,31 @@ test "each bubble is over whoever shouted it" with test_tabs {
   for i, name in ["anh", "carla", "effie"] {
     figure = tab.bounding_box(css(".figure.{name}"))
     expect figure.x < bubbles[i].x + bubbles[i].width / 2.0 < figure.x + figure.width
+  }
+}
+
+// Dev's first bid is accepted, and the other two are rejected, from the very same position.
+const repeated_bids = Script {
+  opening: at(840_000, :anh, 5_000),
+  bursts: [List.filled(3, says(:dev, :full_price(850_000)))],
+}
+
+// A bubble only pops up if it's a new element, and a test doesn't see animations. So this holds the
+// pointer down on each bubble, which leaves it :active until another takes its place.
+test "words that are shouted again come up in a new bubble"
+    with test_tabs, Agent = ScriptedAgent { script: repeated_bids } {
+  set_time_limit(120s)
+  (pace, shout_time) = each(("Saturday", 2040ms), ("Hot market", 1240ms))
+  tab = take_bids(pace: pace)
+  tab.resize(1280, 800)
+  wait(1300ms)
+  for _ in 0..2 {
+    tab.hover(css(".bubble"))
+    tab.pointer_down()
+    wait(shout_time / 2)
+    expect shouts(tab) == ["Dev Eight fifty!"] and tab.count(css(".bubble:active")) == 1
+    wait(shout_time / 2)
+    expect shouts(tab) == ["Dev Eight fifty!"] and tab.count(css(".bubble:active")) == 0
+    tab.pointer_up()
   }
 }

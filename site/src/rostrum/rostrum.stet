@@ -17,6 +17,7 @@ pub view Rostrum(drill: Drill) {
     <Lawn
       lot={session.lot}
       lines={drill.in_the_air()}
+      faded={drill.heard().size - drill.in_the_air().size}
       shows_rulings={drill.pace == :learner}
       picked={call_form.holder}
       can_pick={session.is_running}
