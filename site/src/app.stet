@@ -5,6 +5,8 @@ import ./agent { Agent, RandomAgent }
 import ./house_rules { HouseRules }
 import ./rostrum/call_form
 import ./rostrum/rostrum { Rostrum }
+import ./rules/drill { Drill }
+import ./rules/mix { mix_for }
 import ./saved
 import ./session
 import ./sold { Sold }
@@ -13,6 +15,19 @@ import ./welcome { Welcome }
 
 with Agent = RandomAgent {}
 with Voices = BrowserVoices {}
+
+// These cover every handler and task. The record only takes a call that the drill has marked, as it
+// was marked, and it's only cleared once the trainee has said yes.
+claim before saved.note(outcome) {
+  any Drill.call(_, _) returned marked { marked == outcome }
+}
+
+claim before saved.clear_record() { dialog.confirm returned true }
+
+// Each auction is asked for with a mix that mix_for worked out.
+claim before Agent.list_auction(mix, _) {
+  any mix_for(_) returned planned { planned == mix }
+}
 
 var shows_rules = false
 
