@@ -6,8 +6,19 @@ import ./bidding { Bidder, Dollars, Position, Ruling, Shout }
 // One line of the bid book.
 pub data Line { before: Position, shout: Shout }
 
-pub fn Line.ruling(self) -> Ruling { @before.rule_on(@shout) }
-pub fn Line.after(self) -> Position { @before.after(@shout) }
+// The page and the claims both read a line through these two, so they're tied to the house rules.
+pub fn Line.ruling(self) -> Ruling {
+  claim result == @before.rule_on(@shout)
+
+  @before.rule_on(@shout)
+}
+
+pub fn Line.after(self) -> Position {
+  claim result == @before.after(@shout)
+
+  @before.after(@shout)
+}
+
 pub fn Line.is_accepted(self) -> Bool { @ruling() is :accepted(_) }
 pub fn Line.is_rejected(self) -> Bool { @ruling() is :rejected(_) }
 pub fn Line.changes_step(self) -> Bool { @after().step != @before.step }
