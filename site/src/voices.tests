@@ -34,12 +34,21 @@ test "a slow voice holds its shout up, but not for ever"
   listen(tab)
 }
 
-test "a pause cuts a voice off" with Voices = FakeVoices {} {
+test "voices can be turned off again" with Voices = FakeVoices {} {
+  tab = take_bids()
+  tab.click("Voices")
+  wait(1100ms)
+  tab.click("Voices")
+  listen(tab)
+  expect Voices.say.calls.map(call => call.args.words) == ["Yes!"]
+}
+
+test "a pause cuts a voice off, and so does leaving" with Voices = FakeVoices {} {
   tab = take_bids()
   tab.click("Voices")
   wait(1100ms)
   hushes = Voices.hush.calls.size
-  tab.click("Pause")
+  tab.click(each("Pause", "Leave"))
   expect Voices.hush.calls.size == hushes + 1
 }
 

@@ -25,6 +25,33 @@ test "shouts come one at a time, and then the trainee calls from memory" {
   expect shouts(tab) == [] and board(tab) == ["?", "?", "?", "?"]
 }
 
+// A shout also gets 20 ms for each letter, and the first comes after a second.
+test "each pace leaves a shout up for its own time" {
+  (pace, time) = each(("Learner", 1280ms), ("Saturday", 1880ms), ("Hot market", 1080ms))
+  tab = take_bids(pace: pace)
+  wait(1s + time - 50ms)
+  expect shouts(tab) == ["Bruce Yes!"]
+  wait(100ms)
+  expect shouts(tab).last() == "Carla Another ten!"
+}
+
+test "a board that stays up says that it's behind, from the first shout" {
+  tab = take_bids(pace: "Learner")
+  expect tab.texts(css(".board dt")) == ["Standing price", "Held by", "Step", "Asking"]
+  wait(1100ms)
+  expect shouts(tab) == ["Bruce Yes!"]
+  expect tab.texts(css(".board dt")) == ["Price was", "Holder was", "Step was", "Was asking"]
+}
+
+test "the true position stays up for over a second after a clean call" {
+  tab = take_bids(pace: "Hot market")
+  call(tab, "880", "Carla", "890")
+  wait(1300ms)
+  expect tab.is_visible("Clean call. $880,000 with Carla.")
+  wait(1s)
+  expect board(tab) == ["$880,000", "Carla", "$10,000", "$890,000"]
+}
+
 test "a clean call is confirmed, and the next burst follows by itself" {
   tab = take_bids()
   call(tab, "880", "Carla", "890")
@@ -67,6 +94,15 @@ test "an unfinished call isn't a slip, and the page says what's missing" {
   expect tab.is_visible("Clean call. $880,000 with Carla.")
 }
 
+test "a call without a next bid isn't marked or recorded" {
+  tab = take_bids()
+  call(tab, "880", "Carla", each("", "10"))
+  expect tab.texts(css("small.danger")) == ["Type a price, such as 845."]
+  expect tab.is_focused("Looking for")
+  expect tab.attribute(css(".progress"), "aria-label") == "0 of 4 called, 0 slips"
+  expect tab.stored(:local, "record") is none
+}
+
 test "Enter during a burst doesn't send a call or lose what's typed" {
   tab = take_bids()
   for key in ["8", "7", "0", "b", "8", "8", "0", "enter"] { tab.press(key) }
@@ -76,7 +112,9 @@ test "Enter during a burst doesn't send a call or lose what's typed" {
 
 test "after a slip the true position stays up, and the next call is marked from it" {
   tab = take_bids()
-  call(tab, "870", "Bruce", "880")
+  (price, holder, ask) =
+    each(("870", "Bruce", "880"), ("880", "Bruce", "890"), ("880", "Carla", "885"))
+  call(tab, price, holder, ask)
   wait(1m)
   expect board(tab) == ["$880,000", "Carla", "$10,000", "$890,000"]
   tab.press("enter")
@@ -106,6 +144,13 @@ test "a correction names one loss, the moment before it, and every ruling in the
   ]
   expect tab.is_visible("From $885,000 with Dev, in steps of $5,000")
   expect tab.texts(css(".ruling")) == ["Accepted at $892,000", "Rejected: under the step"]
+}
+
+test "a correction strikes out just what was wrong" {
+  tab = take_bids()
+  call(tab, "880", "Bruce", "890")
+  expect tab.texts(css(".correction h3")) == ["You lost the bidder in plain bidding."]
+  expect tab.texts(css("del")) == ["Bruce"]
 }
 
 const bad_bids = Script {

@@ -113,6 +113,14 @@ test "a burst that crosses too soon doesn't cross again" {
   expect_one_moment_each(any_auction(8, :saturday, 25))
 }
 
+test "a moment's bursts are spread over the auction, and not bunched together" {
+  mix = [0, 0, 0, 1, 1, 1, 2, 2, 2, 3, 3, 3].map(i => Situation.all[i])
+  situations = Auction(compose(mix, :saturday, each(0..50))).bursts.map(Burst.situation)
+  for situation in Situation.all {
+    expect situations[..4].has(situation) and situations[8..].has(situation)
+  }
+}
+
 test "an auction has nods, raises, full prices and requests, and every kind of bad bid turns up" {
   lines = [1, 2, 3, 4, 5]
     .flat_map(seed => Auction(compose(every_mix()[14], :saturday, seed)).bursts)
