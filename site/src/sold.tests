@@ -49,6 +49,20 @@ test "the next auction is at another house, and starts afresh" {
   expect board(tab) == ["$860,000", "Anh", "$10,000", "$870,000"]
 }
 
+test "the score counts each kind of loss, and the outlook names the moments that they followed" {
+  tab = take_bids()
+  call(tab, "870", "Carla", "880")
+  tab.click("Carry on")
+  call(tab, "885", "Dev", "890")
+  call(tab, "892", "Effie", "897")
+  call(tab, "802", "Bruce", "807")
+  tab.click("Carry on")
+  expect tab.texts(css(".lead p")) == [
+    "You called 2 of 4 bursts cleanly. You lost the price twice.",
+    "The next auction leans on crossing a hundred thousand and plain bidding.",
+  ]
+}
+
 test "a perfect auction is followed by an even mix" {
   tab = take_bids()
   call(tab, "880", "Carla", "890")

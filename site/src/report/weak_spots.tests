@@ -1,5 +1,7 @@
+import json
 import test_tabs { css, open_tab }
 import ../agent { Agent }
+import ../rules/record { Outcome }
 import ../trainee { SampleAgent, call, call_with_two_slips, take_bids }
 
 with test_tabs, Agent = SampleAgent {}
@@ -35,6 +37,38 @@ test "the record shows each situation's rate, and its calls in order" {
   expect tab.is_visible("You slip most often after crossing a hundred thousand.")
 }
 
+// Each digit is how many of two calls were slips, in the order of the cards.
+test "the finding and the cards agree with the record" {
+  (slips, sentence, shares) = each(
+    (
+      [0, 0, 0, 0],
+      "No slips in your latest calls, so the next auction is an even mix.",
+      [3, 3, 3, 3],
+    ),
+    ([1, 1, 1, 1], "You slip as often at one moment as at another.", [3, 3, 3, 3]),
+    ([0, 0, 0, 1], "You slip most often in plain bidding.", [2, 2, 2, 6]),
+    (
+      [2, 2, 2, 0],
+      "You slip most often after a change of step, after a rejected bid and after crossing a hundred thousand.",
+      [4, 3, 3, 2],
+    ),
+  )
+  var record = Record {}
+  for i, situation in Situation.all {
+    for nth in 0..2 {
+      record.note(Outcome { situation, loss: if nth < slips[i] { some(:price) } else { none } })
+    }
+  }
+
+  tab = open_tab("/")
+  tab.store(:local, "record", json.encode(record))
+  expect tab.texts(css(".finding")) == [sentence]
+  expect tab.texts(css(".cards h3"))
+    == ["Change of step", "Rejected bid", "New hundred thousand", "Plain bidding"]
+  expect tab.texts(css(".rate b")) == slips.map(n => "{n * 50}%")
+  expect tab.texts(css(".share b")) == shares.map(n => "{n} of 12 bursts")
+}
+
 test "the record is cleared only once that's confirmed" {
   tab = take_bids()
   call(tab, "870", "Bruce", "880")
@@ -54,6 +88,14 @@ test "two tabs that are calling at the same time both add to the record" {
   call(second, "880", "Carla", "890")
   first.reload()
   expect first.texts(css(".rate")) == ["50% 1 slip in 2 calls"]
+}
+
+test "an auction goes on being marked when nothing more can be saved" {
+  tab = take_bids()
+  tab.set_storage_full(true)
+  call_with_two_slips(tab)
+  expect tab.texts(css(".score"))
+    == ["You called 2 of 4 bursts cleanly. You lost the bidder once and the step once."]
 }
 
 test "a record that can't be read doesn't stop an auction" {

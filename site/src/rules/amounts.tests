@@ -20,6 +20,11 @@ test "every price reads back from its figures and from its shorthand" (above_lea
   expect read_price("{price / 1_000}.{(price % 1_000).zero_pad(3)}") == price
 }
 
+test "every price from one million to ten reads back from millions" (above_million: u32) {
+  price = 1_000_000 + Int(above_million) % 9_000_000
+  expect read_price("{price / 1_000_000}.{(price % 1_000_000).zero_pad(6)}") == price
+}
+
 test "nothing that's typed causes a panic" (typed: Text) {
   expect (read_price(typed) else least_price) >= least_price
 }

@@ -17,6 +17,16 @@ test "a wrong price is traced to the shout that would account for it" {
   expect explained(3, 903_000, :bruce, 908_000) == "You were $1,000 over."
 }
 
+test "a nod that was missed is worth the step, and a full price what it added" {
+  var burst = Burst(at(840_000, :anh, 5_000))
+  burst.hear(says(:dev, :full_price(852_000)))
+  burst.hear(says(:finn, :nod))
+  expect explain(Mark { burst, attempt: Call { price: 852_000, holder: :dev, ask: 857_000 } })
+    == "You were $5,000 under, as if you'd missed a bid from Finn."
+  expect explain(Mark { burst, attempt: Call { price: 845_000, holder: :finn, ask: 850_000 } })
+    == "You were $12,000 under, as if you'd missed a bid from Dev."
+}
+
 test "a wrong bidder is told apart by what they last did" {
   expect explained(2, 892_000, :finn, 897_000)
     == "Finn's bid was under the step, so it's with Effie."

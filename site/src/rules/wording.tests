@@ -24,6 +24,7 @@ test "raises and requests are said as they are on a lawn" {
   expect ways(:raise(500)) == ["Another five hundred dollars!", "Five hundred dollars more!"]
   expect ways(:request_step(2_000)) == ["Will you take twos?", "Can we go in twos?"]
   expect ways(:request_step(10_000)) == ["Let's go in tens!"]
+  expect ways(:request_step(25_000)) == ["Let's go in steps of twenty-five!"]
 }
 
 test "a listener hears every amount up to three million as the one that was meant" {
