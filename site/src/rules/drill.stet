@@ -226,8 +226,5 @@ proof fn shouts_lead_to_line(burst: Burst, count: Size) {
   claim followed(burst.start, shouts_of(burst.lines[..count]))
     == if count == burst.lines.size { burst.end } else { burst.lines[count].before }
 
-  if count > 0 {
-    shouts_lead_to_line(burst, count - 1)
-    prove shouts_of(burst.lines[..count])[..count - 1] == shouts_of(burst.lines[..count - 1])
-  }
+  if count > 0 { shouts_lead_to_line(burst, count - 1) }
 }

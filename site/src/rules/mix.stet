@@ -72,8 +72,6 @@ pub proof fn worst_spot_is_drilled(record: Record, worst: Situation, other: Situ
   } by {
     proportion_keeps_up(rate(record, worst), bursts(mix, worst), rate(record, it), bursts(mix, it))
   }
-
-  prove bursts(mix, worst) >= 3 by { cases worst }
 }
 
 // Nor is one made up.
@@ -136,7 +134,6 @@ fn share_out(rates: [Percent; 4]) -> [Int; 4] {
   var spares = [0; 4]
   for dealt in 0..burst_count - 4 * least_of_each {
     invariant spares[0] + spares[1] + spares[2] + spares[3] == dealt
-    invariant every i in 0..4 { 0 <= spares[i] <= dealt }
     invariant every i in 0..4 {
       every j in 0..4 {
         (rates[j] + 1) * spares[i] <= (rates[i] + 1) * (spares[j] + 1)
@@ -145,7 +142,6 @@ fn share_out(rates: [Percent; 4]) -> [Int; 4] {
 
     var neediest = 0
     for i in 1..4 {
-      invariant 0 <= neediest < i
       invariant every j in 0..i {
         (rates[j] + 1) * (spares[neediest] + 1) <= (rates[neediest] + 1) * (spares[j] + 1)
       }

@@ -100,9 +100,4 @@ proof fn removing_oldest(outcomes: [Outcome], oldest: Size) {
     outcomes.without(oldest).filter(it => it.situation == situation)
       == if situation == outcomes[oldest].situation { before[1..] } else { before }
   }
-
-  prove outcomes == outcomes[..oldest] + [outcomes[oldest]] + outcomes[oldest + 1..]
-  prove outcomes.without(oldest) == outcomes[..oldest] + outcomes[oldest + 1..]
-
-  filter_none(outcomes[..oldest], it => it.situation == outcomes[oldest].situation)
 }
