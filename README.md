@@ -10,7 +10,7 @@ no server, and your record stays in the browser.
 
     stet run --watch    # serves it at http://127.0.0.1:8080, with Node 22.15 or later
     stet prove          # proves the claims
-    stet test           # runs the tests, a few of them in Chromium
+    stet test           # runs the tests, a few of them in Chromium; --scripts adds test/
     stet release        # writes the site to site/dist
 
 ## Using it
@@ -22,49 +22,75 @@ shouts aloud. Calls aren't timed.
 
 At the Learner pace the shouts stay up, with the rejected ones marked, and so does the last true
 position. At Saturday and Hot market, the shouts come and go, and you rule on them from memory.
-At any pace, the true position stays up for the whole burst after a slip.
+At any pace, the true position stays up for the whole burst after a slip. Each shout comes up in a
+new bubble, even if it repeats the last, and with reduced motion that fades in rather than pops.
 
 ## Its rules
 
 The brief leaves these open, so they were decided here.
 
 - A nod bids one step. A raise or a full price bids its own amount, and leaves the step alone.
-- A bid is rejected if it adds less than the step, or comes from whoever holds the price.
+- A bid is rejected if it adds less than the step, or comes from whoever holds the price. The
+  holder is told it's their own bid, whatever its amount.
 - A request for a new step is always granted, and isn't a bid.
 - A wrong call is one slip, charged to the first of price, bidder and step that's wrong. Giving up
   loses the price. A call that's blank or can't be read isn't marked.
 - A slip is put down to the moment in the burst just called, and never to an earlier one. Landing
-  exactly on a hundred thousand counts as crossing it.
+  exactly on a hundred thousand counts as crossing it. A burst is composed with one moment at most.
+  If it ever had more, a change of step would count first, and then a rejected bid.
 - The record has your last 20 calls after each moment, and in plain bidding, at any pace. Each of
   those four gets two bursts of the next auction, and four more are shared by rate of slips.
 - Each call is saved as it's marked. Leaving or reloading ends the auction, and keeps its calls.
 
 ## What's proved
 
-These hold for every input, in calls that return. The claims are in site/src/rules.
+These hold for every input, in calls that return, so not for a price that overflows. The claims are
+in site/src/rules, and the last item's are in site/src/app.stet.
 
 - The standing price is the opening bid plus what each accepted bid added, in whole dollars, and
   it's held by whoever made the last accepted bid. A bid is accepted just when the rules above say,
   and at its own amount.
-- A rejected bid never changes the price, its holder or the step. The price never falls, and never
-  rises without changing hands.
-- A call is clean just when its price, holder and next bid are all right. A wrong one is charged
-  with one loss, and never with the step if the right step was added. No burst is marked twice.
-- After a slip, the position for the board is the true one until the next call is marked, and that
-  call's burst starts from it.
-- A burst is found to have a change of step, a rejected bid or a crossing just when it had one.
-- The plan for an auction has twelve bursts, with at least two of each kind. A kind with a higher
-  percentage of slips never gets fewer.
+- A rejected bid never changes the price, its holder or the step, and it's ruled out for the true
+  reason. The price never falls, and never rises without changing hands.
+- An auction has just the shouts that were composed for it. They're let out one at a time and in
+  order, and no call is marked until the last is out. A burst that's rewound starts from its first.
+- A call is clean just when its price, holder and next bid are all right, and any other is a slip.
+  It's charged with one loss, and never with the step if the right step was added. No burst is
+  marked twice, and the score counts just those marks.
+- After any slip, the position for the board is the true one until the next call is marked.
+  Following the next burst's shouts from there gives the position that its call is marked against.
+- A burst is found to have a change of step, a rejected bid or a crossing just when it had one. Its
+  call is put down to a moment that it had, and to plain bidding only if it had none.
+- A call that's added to the record is filed under that moment, which keeps its latest 20 in order,
+  and the others' calls are left alone. The counts are exact, the percentages are the nearest whole
+  ones, and the weakest spots are just those with the highest percentage, if that's above 0.
+- The plan for an auction has twelve bursts, with at least two of each kind. The other four go in
+  proportion to the percentages of slips, each plus one, by highest averages. So a kind with a
+  higher percentage never gets fewer, and the worst gets more than any kind whose percentage is
+  under half of its own by a point or more. A trainee's only weak spot gets six, and equal
+  percentages give three each.
+- A composed auction has as many bursts as its plan. Unless the composer gets to its hundredth
+  draft, it also has just the plan's number of each kind, with one moment at most to a burst. That
+  holds because each draft is checked as it's made, and thrown away if it fails.
+- On the page, a call only goes to `saved.note` once the drill has marked it, and
+  `saved.clear_record` only follows a yes in a dialog. An auction is only asked for with a plan that
+  was made as above. These rest on Stet's model of a page, which is experimental.
 
 ## What's only tested
 
-- That a weak spot gets *more* bursts, that the auction which is composed follows its plan with one
-  moment at most to a burst, and that the record files each call under that moment, keeps the
-  latest and works out the right percentages.
-- Reading a typed price, putting a shout into words, and explaining a slip.
-- All that's drawn, timed or saved, including that the board shows the position it's given. Page
-  tests read the figures and the chart back against an auction that was worked by hand. Another
-  plays two composed auctions from the speech bubbles alone.
+- That the composer finds a good draft long before its hundredth. At least a quarter pass, for every
+  plan and pace. Also how it spreads the moments, how many shouts a burst has, and that no full
+  price gives a moment away.
+- Reading a typed price, putting a shout or a ruling into words, and explaining a slip. A model
+  listener follows composed auctions at every pace, from the words alone.
+- What joins the page to the rules: that the call which is marked is the one that was typed, that
+  each is saved just once, that the plan is made from the saved record, and that a break rewinds the
+  burst.
+- All that's drawn, timed or saved, including that the board and the lawn show what they're given,
+  and for long enough. Page tests read the figures and the chart back against an auction that was
+  worked by hand. Another plays two composed auctions from the speech bubbles alone.
+- That a repeated shout can be seen. A page test shows that it gets a new bubble, and
+  test/bubbles.py that a new bubble is animated on the built site, with or without reduced motion.
 - Voices are tested against a fake. Nobody has listened to them.
 
 ## The code
