@@ -67,8 +67,8 @@ in site/src/rules, and the last item's are in site/src/app.stet.
 - The plan for an auction has twelve bursts, with at least two of each kind. The other four go in
   proportion to the percentages of slips, each plus one, by highest averages. So a kind with a
   higher percentage never gets fewer, and the worst gets more than any kind whose percentage is
-  under half of its own by a point or more. A trainee's only weak spot gets six, and equal
-  percentages give three each.
+  under half of its own by a point or more. A trainee's only weak spot gets six, from 5% up, which
+  is one slip in 20. Equal percentages give three each.
 - A composed auction has as many bursts as its plan. Unless the composer gets to its hundredth
   draft, it also has just the plan's number of each kind, with one moment at most to a burst. That
   holds because each draft is checked as it's made, and thrown away if it fails.

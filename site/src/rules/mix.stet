@@ -51,8 +51,8 @@ pub fn mix_for(record: Record) -> List<Situation> {
   mix
 }
 
-// A weak spot isn't passed over. The worst gets more bursts than any other where
-// the trainee slips well under half as often. If it's the only one, it gets half the auction.
+// A weak spot isn't passed over. The worst gets more bursts than any other where the trainee slips
+// well under half as often. If it's the only one, it gets half the auction.
 pub proof fn worst_spot_is_drilled(record: Record, worst: Situation, other: Situation) {
   require every situation: Situation { rate(record, situation) <= rate(record, worst) }
 
@@ -89,6 +89,8 @@ pub proof fn even_record_gets_even_mix(record: Record, situation: Situation) {
   }
 }
 
+// What sharing in proportion means for the bursts of a higher rate and a lower one. It's here with
+// no products in it, which is the form that the proofs above need.
 spec fn keeps_up(high: Int, high_bursts: Int, low: Int, low_bursts: Int) -> Bool {
   low_bursts <= high_bursts + 1
     and (high <= 2 * low + 1 or high_bursts == 2 or low_bursts < high_bursts)
