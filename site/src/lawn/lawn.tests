@@ -67,6 +67,9 @@ test "words that are shouted again come up in a new bubble"
   for _ in 0..2 {
     tab.hover(css(".bubble"))
     tab.pointer_down()
+
+    // Chromium would make the next bubble :active too, if it came up under the pointer.
+    tab.point_at(css(".address"), 5.0, 5.0)
     wait(shout_time / 2)
     expect shouts(tab) == ["Dev Eight fifty!"] and tab.count(css(".bubble:active")) == 1
     wait(shout_time / 2)
