@@ -4,7 +4,7 @@ import ../rules/auction { Script, Situation }
 import ../rules/bidding { Bidder }
 import ../rules/pace { Pace }
 import ../rules/samples { at, says }
-import ../trainee { ScriptedAgent, call, listen, shouts, take_bids }
+import ../trainee { SampleAgent, ScriptedAgent, call, listen, shouts, take_bids }
 
 // Each bidder in turn makes the longest shouts that the crowd has, which are rejected after the
 // first.
@@ -76,4 +76,15 @@ test "words that are shouted again come up in a new bubble"
     expect shouts(tab) == ["Dev Eight fifty!"] and tab.count(css(".bubble:active")) == 0
     tab.pointer_up()
   }
+}
+
+test "a shout is in the window of a phone that's on its side"
+    with test_tabs, Agent = SampleAgent {} {
+  set_time_limit(120s)
+  tab = open_tab("/")
+  tab.resize(844, 340)
+  tab.click("Start the auction")
+  tab.click("Take bids")
+  wait(1500ms)
+  expect shouts(tab) == ["Bruce Yes!"] and tab.bounding_box(css(".bubble")).y >= 0.0
 }
