@@ -1,4 +1,4 @@
-import test_tabs { css, open_tab, wait }
+import test_tabs { BrowserTab, css, open_tab, wait }
 import ../agent { Agent }
 import ../rules/auction { Script, Situation }
 import ../rules/bidding { Bidder }
@@ -87,4 +87,51 @@ test "a shout is in the window of a phone that's on its side"
   tab.click("Take bids")
   wait(1500ms)
   expect shouts(tab) == ["Bruce Yes!"] and tab.bounding_box(css(".bubble")).y >= 0.0
+}
+
+fn is_in_window(tab: BrowserTab, target: Str, height: Int) -> Bool {
+  tab.bounding_boxes(target).all(box => box.y >= 0.0 and box.y + box.height <= F64(height))
+}
+
+// The board is checked only when it's up after a slip, as it then has to be read with the shouts.
+fn expect_burst_in_window(tab: BrowserTab, height: Int, has_slipped: Bool = false) {
+  var looks = 0
+  while tab.is_disabled("Call it") {
+    if not shouts(tab).is_empty() {
+      looks += 1
+      expect is_in_window(tab, css(".bubble"), height)
+      if has_slipped { expect is_in_window(tab, css(".board"), height) }
+    }
+
+    wait(700ms)
+  }
+
+  expect looks >= 3
+
+  // A learner reads their call from the bubbles, and anyone else needs only the fields.
+  expect is_in_window(
+    tab,
+    css(if shouts(tab).is_empty() { "form input" } else { ".bubble" }),
+    height,
+  )
+}
+
+// These are a phone on its side, one with its keyboard up, a small phone, and a laptop at 200%.
+test "however a burst begins, its shouts are in the window" with test_tabs, Agent = SampleAgent {} {
+  set_time_limit(120s)
+  (width, height) = each((844, 340), (390, 370), (375, 553), (640, 400))
+  tab = open_tab("/")
+  tab.resize(width, height)
+  tab.click(each("Learner", "Hot market"))
+  tab.click("Start the auction")
+  tab.click("Take bids")
+  expect_burst_in_window(tab, height)
+  call(tab, "880", "Carla", "890")
+  expect_burst_in_window(tab, height)
+  call(tab, "885", "Anh", "890")
+  tab.click("Carry on")
+  expect_burst_in_window(tab, height, has_slipped: true)
+  tab.press("escape")
+  tab.click("Resume")
+  expect_burst_in_window(tab, height, has_slipped: true)
 }
