@@ -23,7 +23,8 @@ shouts aloud. Calls aren't timed.
 At the Learner pace the shouts stay up, with the rejected ones marked, and so does the last true
 position. At Saturday and Hot market, the shouts come and go, and you rule on them from memory.
 At any pace, the true position stays up for the whole burst after a slip. Each shout comes up in a
-new bubble, even if it repeats the last, and with reduced motion that fades in rather than pops.
+new bubble, even if it repeats the last, and with reduced motion that fades in rather than pops. In
+a short window, the page scrolls to each shout, and back to the fields for a call from memory.
 
 ## Its rules
 

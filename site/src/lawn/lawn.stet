@@ -23,7 +23,7 @@ pub view Lawn(
     <Scenery lot={lot}/>
     <p class="address">{lot.address}</p>
     if buyer is not none { <p class="sticker">"Sold"</p> }
-    <ol class="shouts" aria-label="Shouts" aria-live="polite">
+    <ol id="shouts" class="shouts" aria-label="Shouts" aria-live="polite">
       // Each shout has a bubble of its own, whose coming up is all that shows a repeated one.
       for i, line in lines key faded + i {
         <li style.--across="{percent_across(line.shout.bidder)}%">

@@ -13,6 +13,17 @@ pub view Rostrum(drill: Drill) {
   live is_board_behind =
     drill.board() is not none and drill.is_in_burst() and not drill.heard().is_empty()
 
+  // A short window hasn't room for both the shouts and the desk, so it shows the one that's needed.
+  task keep_in_window {
+    restart on drill.stage
+
+    if not drill.in_the_air().is_empty() {
+      Window.scroll_into_view("shouts")
+    } else if drill.stage is :calling {
+      Window.scroll_into_view("desk")
+    }
+  }
+
   <div class="panel rostrum">
     <Lawn
       lot={session.lot}
@@ -25,7 +36,7 @@ pub view Rostrum(drill: Drill) {
     />
     <Progress drill={drill}/>
     <Board position={drill.board()} is_behind={@is_board_behind}/>
-    <div class="desk">
+    <div id="desk" class="desk">
       if session.is_paused {
         <Paused is_in_burst={drill.is_in_burst()}/>
       } else if drill.stage is :briefing {
