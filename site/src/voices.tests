@@ -2,9 +2,9 @@ import test_tabs { open_tab, wait }
 import ./agent { Agent }
 import ./trainee { SampleAgent, listen, shouts, take_bids }
 
-data FakeVoices { exists: Bool = true, never_stops: Bool = false }
+pub data FakeVoices { exists: Bool = true, never_stops: Bool = false }
 
-FakeVoices is Voices {
+pub FakeVoices is Voices {
   fn is_available(self) -> Bool { @exists }
   fn say(self, _words: Text, _pitch: F64, _rate: F64) {}
   fn is_speaking(self) -> Bool { @never_stops }
