@@ -1,25 +1,7 @@
 import test_tabs { BrowserTab, css, wait }
-import ./trainee { SampleAgent, board, shouts, take_bids }
+import ./trainee { Break, SampleAgent, board, interrupt, shouts, take_bids }
 
 with test_tabs, Agent = SampleAgent {}
-
-type Break = escape_key | house_rules | hidden_tab
-
-fn interrupt(tab: BrowserTab, kind: Break) {
-  match kind {
-    :escape_key => tab.press("escape")
-    :house_rules => {
-      tab.click("House rules")
-      wait(5s)
-      tab.click("Got it")
-    }
-    :hidden_tab => {
-      tab.hide()
-      wait(5s)
-      tab.show()
-    }
-  }
-}
 
 // Each bubble that stays up long enough to be seen, until the call is due.
 fn watch(tab: BrowserTab) -> List<Text> {

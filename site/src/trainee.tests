@@ -39,6 +39,24 @@ pub fn call(tab: BrowserTab, price: Str, holder: Str, ask: Str) {
   tab.click("Call it")
 }
 
+pub type Break = escape_key | house_rules | hidden_tab
+
+pub fn interrupt(tab: BrowserTab, kind: Break) {
+  match kind {
+    :escape_key => tab.press("escape")
+    :house_rules => {
+      tab.click("House rules")
+      wait(5s)
+      tab.click("Got it")
+    }
+    :hidden_tab => {
+      tab.hide()
+      wait(5s)
+      tab.show()
+    }
+  }
+}
+
 pub fn board(tab: BrowserTab) -> List<Text> { tab.texts(css(".board dd")) }
 pub fn shouts(tab: BrowserTab) -> List<Text> { tab.texts(css(".bubble")) }
 

@@ -1,6 +1,6 @@
-import test_tabs { BrowserTab }
+import test_tabs { BrowserTab, css }
 import ../agent { Agent }
-import ../trainee { SampleAgent, listen, take_bids }
+import ../trainee { Break, SampleAgent, interrupt, listen, take_bids }
 import ../voices { FakeVoices, Voices }
 
 with test_tabs, Agent = SampleAgent {}, Voices = FakeVoices {}
@@ -28,5 +28,43 @@ test "a call that's typed again after a pause isn't added to the first try" {
 test "a call can be typed after turning the voices on" {
   tab = take_bids()
   tab.click("Voices")
+  expect_first_call_is_clean(tab)
+}
+
+// What a trainee may do between the start of a burst and the keys of their call.
+type Detour = click(target: Text) | tab_away | break_off(typed: Text, kind: Break)
+
+fn detours() -> List<Detour> {
+  targets: List<Text> = ["Voices", css(".address"), css(".prompt"), "Finn, on the lawn", "Effie"]
+  var all = targets.map(target => Detour.click(target))
+  all.push(:tab_away)
+  for typed in ["88", "870b", "870b880"] {
+    for kind in Break.all { all.push(:break_off(typed, kind)) }
+  }
+
+  all
+}
+
+fn take_detour(tab: BrowserTab, detour: Detour) {
+  match detour {
+    :click(target) => tab.click(target)
+    :tab_away => tab.press("tab")
+    :break_off(typed, kind) => {
+      press_keys(tab, typed)
+      interrupt(tab, kind)
+      tab.click("Resume")
+    }
+  }
+}
+
+test "whatever came before it, a right call from the keyboard is clean" (
+  first: u8,
+  second: u8,
+  is_call_due: Bool,
+) {
+  set_time_limit(120s)
+  tab = take_bids(pace: "Hot market")
+  if is_call_due { listen(tab) }
+  for choice in [first, second] { take_detour(tab, detours()[choice % detours().size]) }
   expect_first_call_is_clean(tab)
 }
