@@ -17,8 +17,8 @@ no server, and your record stays in the browser.
 
 Type a call as `845` `C` `850` `Enter`, or click the fields and the crowd. `842.5` is $842,500 and
 `1005` is $1,005,000, and each field shows how it's being read. `Esc` pauses, as does opening the
-house rules or hiding the tab, and the burst then starts again. Voices has the browser read the
-shouts aloud. Calls aren't timed.
+house rules or hiding the tab, and the burst then starts again, with empty fields. Voices has the
+browser read the shouts aloud. Calls aren't timed.
 
 At the Learner pace the shouts stay up, with the rejected ones marked, and so does the last true
 position. At Saturday and Hot market, the shouts come and go, and you rule on them from memory.

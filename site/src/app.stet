@@ -36,11 +36,6 @@ fn open_rules() {
   @shows_rules = true
 }
 
-fn leave() {
-  call_form.clear()
-  session.leave()
-}
-
 fn handle_key(event: KeyEvent) {
   if event.key == "Escape" and not event.repeat {
     if session.is_paused { session.resume() } else { session.pause() }
@@ -76,7 +71,7 @@ view Masthead() {
       >
         <Icon name={icons.pause}/><span class="wide-only">"Pause"</span>
       </button>
-      <button class="ghost" aria-label="Leave" on.click={leave()}>
+      <button class="ghost" aria-label="Leave" on.click={session.leave()}>
         <Icon name={icons.log_out}/><span class="wide-only">"Leave"</span>
       </button>
     }

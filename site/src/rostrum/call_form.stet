@@ -11,8 +11,15 @@ var ask_text = ""
 // Blanks are only pointed out once the trainee has tried to call with them.
 var has_tried = false
 
-pub fn clear() {
+fn clear() {
   (@price_text, @holder, @ask_text, @has_tried) = ("", none, "", false)
+}
+
+// A call starts again with its burst, or the next try would be typed onto the end of the last.
+task clear_at_a_stop {
+  run while not session.is_running
+
+  clear()
 }
 
 pub fn pick(bidder: Bidder) {
