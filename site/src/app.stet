@@ -40,7 +40,7 @@ fn handle_key(event: KeyEvent) {
   if event.key == "Escape" and not event.repeat {
     if session.is_paused { session.resume() } else { session.pause() }
   } else if session.is_running {
-    call_form.pick_by_key(event)
+    call_form.take_key(event)
   }
 }
 

@@ -27,12 +27,28 @@ pub fn pick(bidder: Bidder) {
   Window.focus(if read_price(@price_text) is none { "price" } else { "ask" })
 }
 
-// No price has a letter from A to F in it, so those keys pick a bidder even inside a field.
-pub fn pick_by_key(event: KeyEvent) {
+// A call can be typed wherever the focus is. No price has a letter from A to F in it, so those keys
+// pick a bidder even inside a field.
+pub fn take_key(event: KeyEvent) {
   if event.ctrl or event.meta or event.alt { return }
-  bidder = Bidder.all.first_where(it => it.initial.equals_no_case_ascii(event.key)) else return
-  event.prevent_default()
-  pick(bidder)
+  if Bidder.all.first_where(it => it.initial.equals_no_case_ascii(event.key)) is some(bidder) {
+    event.prevent_default()
+    pick(bidder)
+  } else if not event.in_text_field and event.key.parse_digits(10) is not none {
+    event.prevent_default()
+    add_stray_digit(event.key)
+  }
+}
+
+// The next bid comes last, after the price and its holder.
+fn add_stray_digit(digit: Str) {
+  if read_price(@price_text) is none or @holder is none {
+    @price_text += digit
+    Window.focus("price")
+  } else {
+    @ask_text += digit
+    Window.focus("ask")
+  }
 }
 
 // A call that's unfinished isn't a slip, so it just sends the focus to what's missing.

@@ -48,7 +48,7 @@ fn detours() -> List<Detour> {
 fn take_detour(tab: BrowserTab, detour: Detour) {
   match detour {
     :click(target) => tab.click(target)
-    :tab_away => tab.press("tab")
+    :tab_away => tab.press_in("I have", "tab")
     :break_off(typed, kind) => {
       press_keys(tab, typed)
       interrupt(tab, kind)
@@ -67,4 +67,13 @@ test "whatever came before it, a right call from the keyboard is clean" (
   if is_call_due { listen(tab) }
   for choice in [first, second] { take_detour(tab, detours()[choice % detours().size]) }
   expect_first_call_is_clean(tab)
+}
+
+test "the next bid can be typed straight from the paddles" {
+  tab = take_bids()
+  listen(tab)
+  press_keys(tab, "880")
+  for key in ["tab", "right", "right"] { tab.press(key) }
+  press_keys(tab, "890")
+  expect tab.texts(css("form small b")) == ["$880,000", "$890,000"] and tab.is_checked("Carla")
 }
