@@ -14,6 +14,10 @@ test "what isn't a house price in whole dollars is refused" {
   expect read_price(each("9223372036854775807m", "99999999999999999999")) is none
 }
 
+test "a comma or a space that stands for the point isn't dropped" {
+  expect read_price(each("842,5", "842 5", "1,15", "1,2m")) is none
+}
+
 test "every price reads back from its figures and from its shorthand" (above_least: u32) {
   price = least_price + Int(above_least) % 9_000_000
   expect read_price(in_figures(price)) == price
