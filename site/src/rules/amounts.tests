@@ -29,6 +29,33 @@ test "every price from one million to ten reads back from millions" (above_milli
   expect read_price("{price / 1_000_000}.{(price % 1_000_000).zero_pad(6)}") == price
 }
 
+// Shorthand has only as many places as it needs, as in 842.5 or 1.15.
+fn shorthand(price: Int, unit: Int, point: Str) -> Text {
+  var text = "{price / unit}", rest = price % unit
+  if rest > 0 { text += point }
+  while rest > 0 {
+    text += "{rest * 10 / unit}"
+    rest = rest * 10 % unit
+  }
+
+  text
+}
+
+test "however its point is written, a price is read as itself or refused" {
+  point = each(".", ",", " ", ", ", "'")
+  for price in 600_000..2_000_000 by 500 {
+    var ways: List<Text> = [shorthand(price, 1_000, point), "{shorthand(price, 1_000, point)}k"]
+    if price > 1_000_000 {
+      ways.push(shorthand(price, 1_000_000, point))
+      ways.push("{shorthand(price, 1_000_000, point)}m")
+    }
+
+    for typed in ways {
+      expect read_price(typed) == price or (point != "." and read_price(typed) is none)
+    }
+  }
+}
+
 test "nothing that's typed causes a panic" (typed: Text) {
   expect (read_price(typed) else least_price) >= least_price
 }
