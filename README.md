@@ -36,6 +36,7 @@ The brief leaves these open, so they were decided here.
 - A request for a new step is always granted, and isn't a bid.
 - A wrong call is one slip, charged to the first of price, bidder and step that's wrong. Giving up
   loses the price. A call that's blank or can't be read isn't marked.
+- A comma or a space in a price has to set off thousands, so `842,5` can't be read.
 - A slip is put down to the moment in the burst just called, and never to an earlier one. Landing
   exactly on a hundred thousand counts as crossing it. A burst is composed with one moment at most.
   If it ever had more, a change of step would count first, and then a rejected bid.

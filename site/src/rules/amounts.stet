@@ -18,12 +18,17 @@ pub fn in_brief(amount: Int) -> Text {
 // Reads a price in full, as "$842,500", or in an auctioneer's shorthand, as "842.5", "842.5k",
 // "1.2" or "1.2m".
 pub fn read_price(typed: Str) -> Dollars? {
-  text = typed.lower_ascii().replace("$", "").replace(",", "").replace(" ", "")
+  text = typed.lower_ascii().replace("$", "").replace(",", " ").trim()
   figures = text.strip_suffix("k") else text.strip_suffix("m") else text
   (whole_digits, fraction_digits) = figures.cut('.')
-  whole = try whole_digits.parse_digits(10)
+
+  // A comma or a space that doesn't set off thousands was meant as a point, as in "842,5".
+  groups = whole_digits.words().list()
+  if groups.size > 1 and (groups[groups.size - 1].size != 3 or text.ends_with("m")) { return none }
+
+  whole = try groups.join("").parse_digits(10)
   unit = unit_of(text, whole)
-  fraction = try fraction_of(unit, fraction_digits else "")
+  fraction = try fraction_of(unit, (fraction_digits else "").replace(" ", ""))
   amount = try (try whole.checked_mul(unit)).checked_add(fraction)
   if amount < least_price { return none }
   amount

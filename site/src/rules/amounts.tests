@@ -2,6 +2,7 @@ test "a price can be typed in full or in shorthand" {
   typed =
     each("842500", "$842,500", " 842 500 ", "842500.00", "842.5", "842.50", "842.5K", "0.8425m")
   expect read_price(typed) == 842_500
+  expect read_price(each("$ 842, 500", "842.5 k", "842.5,")) == 842_500
 }
 
 test "a price over a million can be typed in thousands or in millions" {
