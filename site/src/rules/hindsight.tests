@@ -50,3 +50,25 @@ test "whoever only asked for a step doesn't hold the bid" {
   mark = Mark { burst, attempt: Call { price: 840_000, holder: :dev, ask: 841_000 } }
   expect explain(mark) == "Dev only asked for a step, so it's with Anh."
 }
+
+test "a bid that a full price overtook can't account for a wrong price" {
+  var burst = Burst(at(840_000, :anh, 5_000))
+  burst.hear(says(:dev, :raise(5_000)))
+  burst.hear(says(:finn, :full_price(870_000)))
+  expect explain(Mark { burst, attempt: Call { price: 865_000, holder: :finn, ask: 870_000 } })
+    == "You were $5,000 under."
+}
+
+test "of two equal bids, the one that was missed isn't from the holder who was called" {
+  expect explained(0, 870_000, :carla, 880_000)
+    == "You were $10,000 under, as if you'd missed a bid from Bruce."
+}
+
+test "someone who bid, and then asked for a step, was outbid" {
+  var burst = Burst(at(840_000, :anh, 5_000))
+  burst.hear(says(:dev, :nod))
+  burst.hear(says(:finn, :nod))
+  burst.hear(says(:dev, :request_step(1_000)))
+  mark = Mark { burst, attempt: Call { price: 850_000, holder: :dev, ask: 851_000 } }
+  expect explain(mark) == "Dev was outbid, and it's with Finn."
+}
