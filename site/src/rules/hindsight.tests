@@ -1,5 +1,12 @@
+import ./auction { Auction }
 import ./bidding { Bidder }
+import ./composer { compose }
+import ./listener { Listener }
+import ./mix { mix_for }
+import ./pace { Pace }
+import ./record { Record }
 import ./samples { at, says, short_auction }
+import ./wording { words_of }
 
 fn explained(burst: Int, price: Int, holder: Bidder, ask: Int) -> Text {
   explain(Mark { burst: short_auction().bursts[burst], attempt: Call { price, holder, ask } })
@@ -71,4 +78,76 @@ test "someone who bid, and then asked for a step, was outbid" {
   burst.hear(says(:dev, :request_step(1_000)))
   mark = Mark { burst, attempt: Call { price: 850_000, holder: :dev, ask: 851_000 } }
   expect explain(mark) == "Dev was outbid, and it's with Finn."
+}
+
+// The call of someone who goes by the crowd's words, and is right about every shout but one. They
+// miss it if it was accepted, and otherwise take it as a bid.
+fn call_with_mistake(burst: Burst, mistaken: Int) -> Call {
+  var listener = Listener { price: burst.start.price, holder: "", step: burst.start.step }
+  var holder = burst.start.holder
+  for i, line in burst.lines {
+    counts = if i == mistaken { not line.is_accepted() } else { line.is_accepted() }
+    if not counts and not line.changes_step() { continue }
+
+    // With no holder and no step, the listener takes any bid.
+    step = listener.step
+    listener.holder = ""
+    if line.is_rejected() { listener.step = 0 }
+    listener.hear("{line.shout.bidder.label} {words_of(line)}")
+    if line.is_rejected() { listener.step = step }
+    if counts and line.changes_step() { listener.price += listener.step }
+    if counts { holder = line.shout.bidder }
+  }
+
+  Call { price: listener.price, holder, ask: listener.price + listener.step }
+}
+
+fn blames(explanation: Str, line: Line) -> Bool {
+  name = line.shout.bidder.label
+  explanation.contains(match line.ruling() {
+    :accepted(_) => "missed a bid from {name}"
+    :rejected(_) => "{name}'s bid had counted"
+    :step_granted(_) => "{name}'s request for a step"
+  })
+}
+
+fn composed_bursts(seed: Int, pace: Pace) -> List<Burst> {
+  Auction(compose(mix_for(Record {}), pace, seed)).bursts
+}
+
+test "a wrong price is blamed on a shout just when mistaking it gives that price" (
+  seed: Int,
+  pace: Pace,
+) {
+  for burst in composed_bursts(seed, pace) {
+    mistakes = List.filled_by(burst.lines.size, i => (burst.lines[i], call_with_mistake(burst, i)))
+    rises = burst.lines.map(line => line.after().price - line.before.price)
+    prices = mistakes.map(it => Int(it.1.price)) + rises.map(rise => burst.end.price - rise)
+    for price in prices.filter(it => (it - burst.end.price) % 100_000 != 0) {
+      for holder in Bidder.all {
+        explanation = explain(Mark { burst, attempt: Call { price, holder, ask: price + 1 } })
+        same_price = mistakes.filter(it => it.1.price == price)
+        same_call = same_price.filter(it => it.1.holder == holder)
+        suspects = if same_call.is_empty() { same_price } else { same_call }
+        expect explanation.contains("as if") == not suspects.is_empty()
+        expect suspects.is_empty() or suspects.any(it => blames(explanation, it.0))
+      }
+    }
+  }
+}
+
+test "what's said of a wrong bidder is true of the burst" (seed: Int, pace: Pace) {
+  for burst in composed_bursts(seed, pace) {
+    for holder in Bidder.all.filter(it => it != burst.end.holder) {
+      call = Call { price: burst.end.price, holder, ask: burst.end.ask() }
+      explanation = explain(Mark { burst, attempt: call })
+      theirs = burst.lines.filter(line => line.shout.bidder == holder)
+      expect explanation.ends_with("it's with {burst.end.holder.label}.")
+      expect explanation.contains("didn't bid") == theirs.is_empty()
+      expect explanation.contains("only asked")
+        == (not theirs.is_empty() and theirs.all(Line.changes_step))
+      if explanation.contains("was outbid") { expect theirs.any(Line.is_accepted) }
+      if explanation.contains("'s bid was") { expect theirs.any(Line.is_rejected) }
+    }
+  }
 }
