@@ -1,7 +1,7 @@
 // Says what a slip looks like, by trying the usual mistakes to see which gives the trainee's call.
 import ./amounts { in_figures }
 import ./auction { Burst, Line, hundred_thousand }
-import ./bidding { Fault }
+import ./bidding { Bidder, Fault }
 import ./drill { Mark }
 import ./marking { Call }
 
@@ -26,34 +26,45 @@ fn explain_price(burst: Burst, call: Call) -> Text {
   distance = "You were {in_figures(over_by.abs())} {if over_by > 0 { "over" } else { "under" }}"
   if over_by % hundred_thousand == 0 { return "{distance}, in the wrong hundred thousand." }
 
-  for line in reverse burst.lines {
-    name = line.shout.bidder.label
-    match line.ruling() {
-      :rejected(fault) if over_by == rise_offered(line) =>
-        return "{distance}, as if {name}'s bid had counted. It was {fault_words(fault)}."
-      :step_granted(step) if over_by == step =>
-        return "{distance}, as if {name}'s request for a step had been a bid."
-      :accepted(_) if over_by == -rise_offered(line) =>
-        return "{distance}, as if you'd missed a bid from {name}."
-      else => {}
+  // Several mistakes may give this price, and the holder that was called can tell them apart.
+  mistakes = List.filled_by(burst.lines.size, i => mistaking(burst, i))
+  suspects = mistakes.filter(it => it.price == call.price)
+  likeliest = suspects.last_where(it => it.holder == call.holder) else suspects.last()
+  mistake = likeliest else return "{distance}."
+
+  name = mistake.line.shout.bidder.label
+  match mistake.line.ruling() {
+    :rejected(fault) => "{distance}, as if {name}'s bid had counted. It was {fault_words(fault)}."
+    :step_granted(_) => "{distance}, as if {name}'s request for a step had been a bid."
+    :accepted(_) => "{distance}, as if you'd missed a bid from {name}."
+  }
+}
+
+// Where a burst seems to end, to someone who has one of its lines wrong.
+data Mistake { line: Line, price: Int, holder: Bidder }
+
+// An accepted bid is missed, and any other shout is taken as a bid. The other rulings stand.
+fn mistaking(burst: Burst, mistaken: Size) -> Mistake {
+  var price: Int = burst.start.price, holder = burst.start.holder
+  for i, line in burst.lines {
+    counts = if i == mistaken { not line.is_accepted() } else { line.is_accepted() }
+    if not counts { continue }
+    holder = line.shout.bidder
+    price = match line.shout.offer {
+      :nod => price + line.before.step
+      :raise(amount) | :request_step(amount) => price + amount
+      :full_price(amount) => amount
     }
   }
 
-  "{distance}."
-}
-
-fn rise_offered(line: Line) -> Int {
-  match line.shout.offer {
-    :nod => line.before.step
-    :raise(by) => by
-    :full_price(price) => price - line.before.price
-    :request_step(_) => 0
-  }
+  Mistake { line: burst.lines[mistaken], price, holder }
 }
 
 fn explain_bidder(burst: Burst, call: Call) -> Text {
   (named, holder) = (call.holder.label, burst.end.holder.label)
-  match burst.lines.last_where(line => line.shout.bidder == call.holder)?.ruling() {
+  theirs = burst.lines.filter(line => line.shout.bidder == call.holder)
+  last_bid = theirs.last_where(line => line.shout.offer is not :request_step(_))
+  match (last_bid else theirs.last())?.ruling() {
     some(:rejected(fault)) => "{named}'s bid was {fault_words(fault)}, so it's with {holder}."
     some(:step_granted(_)) => "{named} only asked for a step, so it's with {holder}."
     some(:accepted(_)) => "{named} was outbid, and it's with {holder}."
