@@ -43,12 +43,13 @@ test "voices can be turned off again" with Voices = FakeVoices {} {
   expect Voices.say.calls.map(call => call.args.words) == ["Yes!"]
 }
 
-test "a pause cuts a voice off, and so does leaving" with Voices = FakeVoices {} {
+test "a voice is cut off by a pause, by leaving and by turning the voices off"
+    with Voices = FakeVoices {} {
   tab = take_bids()
   tab.click("Voices")
   wait(1100ms)
   hushes = Voices.hush.calls.size
-  tab.click(each("Pause", "Leave"))
+  tab.click(each("Pause", "Leave", "Voices"))
   expect Voices.hush.calls.size == hushes + 1
 }
 
