@@ -80,7 +80,7 @@ view Masthead() {
         class="ghost"
         aria-label="Voices"
         aria-pressed={saved.wants_voices}
-        on.click={saved.toggle_voices()}
+        on.click={session.toggle_voices()}
       >
         <Icon name={if saved.wants_voices { icons.volume_2 } else { icons.volume_x }}/>
         <span class="wide-only">"Voices"</span>

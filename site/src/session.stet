@@ -98,6 +98,11 @@ fn let_shout_ring(drill: Drill) {
   hush()
 }
 
+pub fn toggle_voices() {
+  hush()
+  saved.toggle_voices()
+}
+
 fn hush() {
   if @has_voices { Voices.hush() }
 }
