@@ -25,6 +25,14 @@ test "the crowd is silent until voices are turned on" with Voices = FakeVoices {
   expect Voices.say.calls.map(call => call.args.pitch) == [0.5, 1.15]
 }
 
+test "the crowd talks faster in a hot market" with Voices = FakeVoices {} {
+  (pace, rate) = each(("Learner", 1.1), ("Saturday", 1.1), ("Hot market", 1.4))
+  tab = take_bids(pace: pace)
+  tab.click("Voices")
+  listen(tab)
+  expect Voices.say.calls.map(call => call.args.rate) == [rate, rate]
+}
+
 test "a slow voice holds its shout up, but not for ever"
     with Voices = FakeVoices { never_stops: true } {
   tab = take_bids()
