@@ -19,7 +19,12 @@ pub fn Line.after(self) -> Position {
   @before.after(@shout)
 }
 
-pub fn Line.is_accepted(self) -> Bool { @ruling() is :accepted(_) }
+pub fn Line.is_accepted(self) -> Bool {
+  claim result == (@after().price > @before.price)
+
+  @ruling() is :accepted(_)
+}
+
 pub fn Line.is_rejected(self) -> Bool { @ruling() is :rejected(_) }
 pub fn Line.changes_step(self) -> Bool { @after().step != @before.step }
 

@@ -92,3 +92,8 @@ pub fn Position.after(self, shout: Shout) -> Position {
     :step_granted(step) => Position { ..self, step }
   }
 }
+
+// A shout that's repeated is easy to take for one, and that never costs the trainee their place.
+pub proof fn repeat_changes_nothing(position: Position, shout: Shout) {
+  claim position.after(shout).after(shout) == position.after(shout)
+}
