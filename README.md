@@ -13,6 +13,19 @@ no server, and your record stays in the browser.
     stet test           # runs the tests, a few of them in Chromium; --scripts adds test/
     stet release        # writes the site to site/dist
 
+## Questions for the owner
+
+1. **Should a slip count against a moment outside its own burst?** Today it doesn't. A trainee who
+   calls a change of step cleanly, and goes back to the old step a burst later, is filed under that
+   later burst. About a fifth of plain bursts follow a change of step. Likewise, a next bid that
+   crosses a hundred thousand isn't a crossing until someone bids it. The alternative is to file a
+   slip by what was got wrong, which would need a new rule for counting the clean calls.
+2. **Should a call count if its burst was heard twice?** Today it does, so a trainee who's lost can
+   press `Esc`, see the board and listen again, and the record misses that weak spot. Such calls
+   could be left out of the record, though an honest interruption would then lose one too.
+3. **Should each pace have its own record?** Today they share one, so clean calls at Learner, where
+   the rulings are shown, push out the slips from Hot market.
+
 ## Using it
 
 Type a call as `845` `C` `850` `Enter`, or click the fields and the crowd. `842.5` is $842,500 and
@@ -21,10 +34,10 @@ house rules or hiding the tab, and the burst then starts again, with empty field
 browser read the shouts aloud. Calls aren't timed.
 
 At the Learner pace the shouts stay up, with the rejected ones marked, and so does the last true
-position. At Saturday and Hot market, the shouts come and go, and you rule on them from memory.
-At any pace, the true position stays up for the whole burst after a slip. Each shout comes up in a
-new bubble, even if it repeats the last, and with reduced motion that fades in rather than pops. In
-a short window, the page scrolls to each shout, and back to the fields for a call from memory.
+position. At Saturday and Hot market, the shouts come and go, and you rule on them from memory. At
+any pace, the true position stays up for the whole burst after a slip. Each shout comes up in a new
+bubble, even if it repeats the last, and with reduced motion that fades in rather than pops. In a
+short window, the page scrolls to each shout, and back to the fields for a call from memory.
 
 ## Its rules
 
@@ -53,7 +66,8 @@ in site/src/rules, and the last item's are in site/src/app.stet.
   it's held by whoever made the last accepted bid. A bid is accepted just when the rules above say,
   and at its own amount.
 - A rejected bid never changes the price, its holder or the step, and it's ruled out for the true
-  reason. The price never falls, and never rises without changing hands.
+  reason. The price never falls, and never rises without changing hands. A shout that's repeated
+  straight away changes nothing, so taking the two for one can't cause a slip.
 - An auction has just the shouts that were composed for it. They're let out one at a time and in
   order, and no call is marked until the last is out. A burst that's rewound starts from its first.
 - A call is clean just when its price, holder and next bid are all right, and any other is a slip.
@@ -84,13 +98,16 @@ in site/src/rules, and the last item's are in site/src/app.stet.
   plan and pace. Also how it spreads the moments, how many shouts a burst has, and that no full
   price gives a moment away.
 - Reading a typed price, putting a shout or a ruling into words, and explaining a slip. A model
-  listener follows composed auctions at every pace, from the words alone.
+  listener follows composed auctions at every pace, from the words alone, and makes each mistake
+  that an explanation can blame.
 - What joins the page to the rules: that the call which is marked is the one that was typed, that
-  each is saved just once, that the plan is made from the saved record, and that a break rewinds the
-  burst.
+  each is saved just once, that nothing else changes the saved record, that the plan is made from
+  it, and that a break rewinds the burst.
 - All that's drawn, timed or saved, including that the board and the lawn show what they're given,
   and for long enough. Page tests read the figures and the chart back against an auction that was
   worked by hand. Another plays two composed auctions from the speech bubbles alone.
+- That the shouts are in view, in four short windows. A phone's keyboard is only stood in for by
+  one of those, and nobody has tried a real phone.
 - That a repeated shout can be seen. A page test shows that it gets a new bubble, and
   test/bubbles.py that a new bubble is animated on the built site, with or without reduced motion.
 - Voices are tested against a fake. Nobody has listened to them.
