@@ -13,19 +13,6 @@ no server, and your record stays in the browser.
     stet test           # runs the tests, a few of them in Chromium; --scripts adds test/
     stet release        # writes the site to site/dist
 
-## Questions for the owner
-
-1. **Should a slip count against a moment outside its own burst?** Today it doesn't. A trainee who
-   calls a change of step cleanly, and goes back to the old step a burst later, is filed under that
-   later burst. About a fifth of plain bursts follow a change of step. Likewise, a next bid that
-   crosses a hundred thousand isn't a crossing until someone bids it. The alternative is to file a
-   slip by what was got wrong, which would need a new rule for counting the clean calls.
-2. **Should a call count if its burst was heard twice?** Today it does, so a trainee who's lost can
-   press `Esc`, see the board and listen again, and the record misses that weak spot. Such calls
-   could be left out of the record, though an honest interruption would then lose one too.
-3. **Should each pace have its own record?** Today they share one, so clean calls at Learner, where
-   the rulings are shown, push out the slips from Hot market.
-
 ## Using it
 
 Type a call as `845` `C` `850` `Enter`, or click the fields and the crowd. `842.5` is $842,500 and
@@ -41,7 +28,7 @@ short window, the page scrolls to each shout, and back to the fields for a call 
 
 ## Its rules
 
-The brief leaves these open, so they were decided here.
+The brief leaves these open, so they were decided here or by the owner's tickets.
 
 - A nod bids one step. A raise or a full price bids its own amount, and leaves the step alone.
 - A bid is rejected if it adds less than the step, or comes from whoever holds the price. The
@@ -50,12 +37,31 @@ The brief leaves these open, so they were decided here.
 - A wrong call is one slip, charged to the first of price, bidder and step that's wrong. Giving up
   loses the price. A call that's blank or can't be read isn't marked.
 - A comma or a space in a price has to set off thousands, so `842,5` can't be read.
-- A slip is put down to the moment in the burst just called, and never to an earlier one. Landing
-  exactly on a hundred thousand counts as crossing it. A burst is composed with one moment at most.
+- The old step is the one that stood just before the auction's latest change of step, however many
+  bursts ago that was. A slip that's charged to the step, and added exactly the old step, is put
+  down to a change of step alone, whatever its burst had. Its correction and its review name both
+  steps. The chart's icons show what came up in each burst.
+- Any other call is put down to the moment in its own burst. Landing exactly on a hundred thousand
+  counts as crossing it, and asking for one doesn't. A burst is composed with one moment at most.
   If it ever had more, a change of step would count first, and then a rejected bid.
-- The record has your last 20 calls after each moment, and in plain bidding, at any pace. Each of
-  those four gets two bursts of the next auction, and four more are shared by rate of slips.
+- A burst is heard twice when any break restarts it after its first shout has come out. Its call is
+  marked, corrected and scored, but isn't recorded, clean or not, at any pace. The pause notice, the
+  verdict and the review all say so. A break before the first shout, or between bursts, is free.
+- Each pace has its own record, of your last 20 calls after each moment, and in plain bidding. Each
+  of those four gets two bursts of that pace's next auction, and four more are shared by rate of
+  slips. A call goes to the pace that its auction was started at.
+- "Where you slip", and what's said of the next auction after a sale, are about the chosen pace.
+  Clearing empties just the pace that its question names.
+- A record that was saved before each pace had its own is the starting record of all three.
 - Each call is saved as it's marked. Leaving or reloading ends the auction, and keeps its calls.
+
+These must always hold.
+
+- Each call that's marked on a first hearing is recorded exactly once, under one moment and at its
+  own pace, and no other call is. That includes giving up.
+- Only a marked call or a confirmed clearing changes a record.
+- A slip is never put down to a moment that hasn't yet come up in its auction.
+- After any slip, recorded or not, the true position is shown, so one mistake is charged only once.
 
 ## What's proved
 
