@@ -70,3 +70,13 @@ pub fn call_with_two_slips(tab: BrowserTab) {
   call(tab, "902", "Bruce", "907")
   wait(2s)
 }
+
+// What the cards of "Where you slip" say of the calls at each moment, leaving out those with none.
+pub fn rates(tab: BrowserTab) -> List<Text> {
+  tab.texts(css(".cards li:has(.rate) :is(h3, .rate)")).chunks(2).map(card => card.join(": "))
+}
+
+// How many bursts the cards give each moment in the next auction.
+pub fn shares(tab: BrowserTab) -> List<Int> {
+  tab.texts(css(".share b")).filter_map(text => text.strip_suffix(" of 12 bursts")?.to_int())
+}

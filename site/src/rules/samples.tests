@@ -23,3 +23,22 @@ pub fn short_script() -> Script {
 }
 
 pub fn short_auction() -> Auction { Auction(short_script()) }
+
+// An auction whose step changes twice. Each comment ends with the right call.
+pub fn stepping_script() -> Script {
+  Script {
+    opening: at(840_000, :anh, 5_000),
+    bursts: [
+      // A change of step: 845 B 847.
+      [says(:bruce, :nod), says(:carla, :request_step(2_000))],
+      // A rejected bid: 847 D 849.
+      [says(:dev, :raise(2_000)), says(:effie, :raise(1_000))],
+      // Plain bidding: 851 A 853.
+      [says(:finn, :nod), says(:anh, :nod)],
+      // A change of step: 852 C 853.
+      [says(:bruce, :request_step(1_000)), says(:carla, :nod)],
+      // Plain bidding: 854 E 855.
+      [says(:dev, :nod), says(:effie, :nod)],
+    ],
+  }
+}
