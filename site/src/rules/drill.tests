@@ -1,4 +1,6 @@
-import ./samples { at, short_auction, short_script }
+import ./auction { Script, Situation }
+import ./bidding { Bidder, Offer }
+import ./samples { at, says, short_auction, short_script }
 
 fn listen(edit drill: Drill) {
   drill.carry_on()
@@ -85,4 +87,57 @@ test "each lapse of a trainee who reads the board is charged just once" (lapses:
   drill.carry_on()
   expect drill.stage == :sold
   expect drill.marks.map(Mark.is_slip) == lapses.list()
+}
+
+// With only three steps to ask for, an auction often returns to one, or asks for the one it has.
+table Cry | offer: Offer {
+  nod     | :nod
+  too_low | :raise(500)
+  jump    | :raise(60_000)
+  ones    | :request_step(1_000)
+  twos    | :request_step(2_000)
+  fives   | :request_step(5_000)
+}
+
+fn auction_of(bursts: [List<(Bidder, Cry)>]) -> Auction {
+  shouts = bursts.map(burst => burst.map(it => says(it.0, it.1.offer)))
+  Auction(Script { opening: at(840_000, :anh, 5_000), bursts: shouts })
+}
+
+fn outcome_of(drill: Drill, attempt: Call?) -> Outcome? {
+  var trial = copy drill
+  trial.call(attempt)
+}
+
+test "a call is put down to a change of step if it adds the old one, and else to its own burst" (
+  bursts: List<List<(Bidder, Cry)>>,
+) {
+  var drill = Drill(auction_of(bursts), :saturday)
+  var step = 5_000, old_step: Int? = none
+  for burst in copy drill.auction.bursts {
+    listen(edit drill)
+    for line in burst.lines {
+      if line.shout.offer is :request_step(asked) and asked != step {
+        (old_step, step) = (some(step), asked)
+      }
+    }
+
+    (own, price, holder) = (burst.situation(), burst.end.price, burst.end.holder)
+    rival: Bidder = if holder == :anh { :bruce } else { :anh }
+    expect outcome_of(drill, none) == Outcome { situation: own, loss: :price }
+    for added in [-1_000, 0, 1_000, 2_000, 3_000, 5_000] {
+      ask = price + added
+      expect outcome_of(drill, Call { price, holder, ask }) == Outcome {
+        situation: if added == old_step { Situation.step_change } else { own },
+        loss: if added == step { none } else { some(:step) },
+      }
+
+      expect outcome_of(drill, Call { price, holder: rival, ask })
+        == Outcome { situation: own, loss: :bidder }
+      expect outcome_of(drill, Call { price: price + 500, holder, ask: ask + 500 })
+        == Outcome { situation: own, loss: :price }
+    }
+
+    _ = drill.call(call_of(burst.end))
+  }
 }
