@@ -39,6 +39,14 @@ pub fn call(tab: BrowserTab, price: Str, holder: Str, ask: Str) {
   tab.click("Call it")
 }
 
+// Calls the first few bursts of stepping_script.
+pub fn call_cleanly(tab: BrowserTab, bursts: Size) {
+  calls = [
+    ("845", "Bruce", "847"), ("847", "Dev", "849"), ("851", "Anh", "853"), ("852", "Carla", "853"),
+  ]
+  for (price, holder, ask) in calls[..bursts] { call(tab, price, holder, ask) }
+}
+
 pub type Break = escape_key | house_rules | hidden_tab
 
 pub fn interrupt(tab: BrowserTab, kind: Break) {

@@ -15,8 +15,8 @@ pub view Review(mark: Mark) {
   <div class="review">
     <div id="verdict">
       <h3>
-        <SituationIcon situation={mark.burst.situation()}/>
-        "{@verdict} {occasion(mark.burst.situation())}."
+        <SituationIcon situation={mark.situation()}/>
+        "{@verdict} {occasion(mark.situation())}."
       </h3>
       if mark.is_slip() {
         <p>{explain(mark)}</p>

@@ -1,7 +1,7 @@
-import test_tabs { BrowserTab, css }
+import test_tabs { BrowserTab, css, role }
 import ../agent { Agent }
 import ../rules/samples { stepping_script }
-import ../trainee { ScriptedAgent, call, rates, shares, take_bids }
+import ../trainee { ScriptedAgent, call, call_cleanly, rates, shares, take_bids }
 
 with test_tabs, Agent = ScriptedAgent { script: stepping_script() }
 
@@ -24,4 +24,50 @@ test "going back to the old step is put down to the change of step, bursts later
 
   tab.click("Leave")
   expect rates(tab) == ["Change of step: 67% 2 slips in 3 calls"] and shares(tab) == [6, 2, 2, 2]
+}
+
+test "another step, or the old step on a wrong price, is put down to its own burst" {
+  tab = take_bids()
+  call_cleanly(tab, 1)
+  call(tab, "847", "Dev", "850")
+  expect verdict(tab) == [
+    "You lost the step after a rejected bid.",
+    "You asked for $3,000 more, but the step is $2,000.",
+  ]
+  tab.click("Carry on")
+  call(tab, "853", "Anh", "858")
+  expect verdict(tab) == ["You lost the price in plain bidding.", "You were $2,000 over."]
+  tab.click("Leave")
+  expect rates(tab) == [
+    "Change of step: 0% 0 slips in 1 call",
+    "Rejected bid: 100% 1 slip in 1 call",
+    "Plain bidding: 100% 1 slip in 1 call",
+  ]
+}
+
+test "only the latest change has an old step, in a correction and in its review" {
+  (ask, heading, reason, recorded) = each(
+    (
+      "856",
+      "You lost the step after a change of step.",
+      "You went back to the old step of $2,000. It's now $1,000.",
+      "Change of step: 33% 1 slip in 3 calls",
+    ),
+    (
+      "859",
+      "You lost the step in plain bidding.",
+      "You asked for $5,000 more, but the step is $1,000.",
+      "Plain bidding: 50% 1 slip in 2 calls",
+    ),
+  )
+  tab = take_bids()
+  call_cleanly(tab, 4)
+  call(tab, "854", "Effie", ask)
+  expect verdict(tab) == [heading, reason]
+  tab.click("Carry on")
+  expect tab.texts(role(:tab)).last() == "5 slip" and verdict(tab) == [heading, reason]
+  expect rates(tab).filter(rate => not rate.contains(": 0%")) == [recorded]
+
+  // The chart has the two requests and the rejected bid, and nothing in the last burst.
+  expect tab.count(css(".marker")) == 3 and tab.count(css(".marker .situation-step_change")) == 2
 }

@@ -99,9 +99,9 @@ pub fn Burst.moments(self) -> List<Situation> {
   found
 }
 
-// What a slip after this burst is put down to. A burst is composed to have one moment at most.
+// The moment that this burst counts as. A burst is composed to have one at most.
 pub fn Burst.situation(self) -> Situation {
-  // A slip is never put down to a moment that didn't come up, or to plain bidding when one did.
+  // It's never a moment that didn't come up, or plain bidding when one did.
   claim if @moments().is_empty() { result == :plain } else { @moments().has(result) }
 
   // If there were several, a change of step comes first, and then a rejected bid.
@@ -136,6 +136,35 @@ pub fn Auction.close(self) -> Position {
   claim result == if @bursts.is_empty() { @opening } else { @bursts[@bursts.size - 1].end }
 
   @bursts.last()?.end else @opening
+}
+
+// The step that stood just before the latest change of step, once this burst has been heard.
+pub fn Auction.old_step(self, burst: Size) -> Dollars? {
+  require burst < @bursts.size
+
+  claim (result is none) == every i in 0..=burst { keeps_step(@bursts[i].lines) }
+  claim if result is some(step) {
+    any i in 0..=burst {
+      every later in i + 1..=burst { keeps_step(@bursts[later].lines) }
+        and any j, line in @bursts[i].lines {
+          line.before.step == step
+            and line.after().step != step
+            and keeps_step(@bursts[i].lines[j + 1..])
+        }
+    }
+  }
+
+  for i in reverse 0..=burst {
+    invariant every later in i + 1..=burst { keeps_step(@bursts[later].lines) }
+
+    if @bursts[i].lines.last_where(Line.changes_step) is some(line) { return line.before.step }
+  }
+
+  none
+}
+
+spec fn keeps_step(lines: [Line]) -> Bool {
+  every line in lines { line.after().step == line.before.step }
 }
 
 fn Auction.add_burst(edit self, shouts: [Shout]) {

@@ -1,15 +1,16 @@
 // One run through an auction. Each burst is heard, called and marked, in that order, and any move
 // that's made out of turn does nothing.
-import ./auction { Auction, Burst, Line, shouts_of }
-import ./bidding { Position, Shout }
+import ./auction { Auction, Burst, Line, Situation, shouts_of }
+import ./bidding { Dollars, Position, Shout }
 import ./marking { Call, Loss, charge }
 import ./pace { Pace }
 import ./record { Outcome }
 
 pub type Stage = briefing | listening(heard: Size) | calling | marked | sold
 
-// A burst and what the trainee made of it, which is none if they gave up.
-pub data Mark { burst: Burst, attempt: Call? }
+// A burst and what the trainee made of it, which is none if they gave up. There's no old step until
+// the auction has had a change of step.
+pub data Mark { burst: Burst, attempt: Call?, old_step: Dollars? = none }
 
 // The trainee had the price, its holder and the next bid. The claims here go by this, and not by
 // how the code marks a call.
@@ -28,6 +29,28 @@ pub fn Mark.is_slip(self) -> Bool {
   @loss() is not none
 }
 
+// Whether the call lost the step by adding the old one.
+pub fn Mark.has_old_step(self) -> Bool {
+  @loss() == :step and @attempt is some(call) and call.ask - call.price == @old_step
+}
+
+// What the call is put down to, both in the record and in what the trainee is told.
+pub fn Mark.situation(self) -> Situation {
+  claim result
+    == if @attempt is some(call)
+        and call.price == @burst.end.price
+        and call.holder == @burst.end.holder
+        and call.ask != call.price + @burst.end.step
+        and @old_step is some(step)
+        and call.ask == call.price + step {
+          :step_change
+        } else {
+          @burst.situation()
+        }
+
+  if @has_old_step() { :step_change } else { @burst.situation() }
+}
+
 pub type Drill {
   pub readonly auction: Auction,
   pub readonly pace: Pace,
@@ -37,6 +60,7 @@ pub type Drill {
   // The bursts are marked in order, and none of them twice.
   claim @marks.size <= @auction.bursts.size
   claim every i, mark in @marks { mark.burst == @auction.bursts[i] }
+  claim every i, mark in @marks { mark.old_step == @auction.old_step(i) }
   claim match @stage {
     :briefing => @marks.is_empty()
     :listening(heard) =>
@@ -122,16 +146,22 @@ pub fn Drill.call(edit self, attempt: Call?) -> Outcome? {
   claim if result is none { identical(self, old self) }
   claim if result is some(outcome) {
     spec burst = old @auction.bursts[old @marks.size]
+    spec made = Mark { burst, attempt, old_step: @auction.old_step(old @marks.size) }
     @stage is :marked
-      and @marks == old @marks + [Mark { burst, attempt }]
-      and outcome == Outcome { situation: burst.situation(), loss: charge(burst.end, attempt) }
+      and @marks == old @marks + [made]
+      and outcome == Outcome { situation: made.situation(), loss: charge(burst.end, attempt) }
   }
 
   if @stage is not :calling { return none }
-  mark = Mark { burst: @auction.bursts[@marks.size], attempt }
+  mark = Mark {
+    burst: @auction.bursts[@marks.size],
+    attempt,
+    old_step: @auction.old_step(@marks.size),
+  }
+
   @marks.push(mark)
   @stage = :marked
-  Outcome { situation: mark.burst.situation(), loss: mark.loss() }
+  Outcome { situation: mark.situation(), loss: mark.loss() }
 }
 
 // The position that the trainee is shown, if any. After a slip it stays up for the whole of the
@@ -197,6 +227,16 @@ pub fn Drill.clean_calls(self) -> Int {
   claim result == @marks.count(is_right)
 
   @marks.size - @slips()
+}
+
+// No call is put down to a moment that hasn't yet come up in its auction.
+pub proof fn moment_has_come_up(drill: Drill, called: Size) {
+  require called < drill.marks.size
+  require every burst in drill.auction.bursts { burst.moments() returns _ }  // Nothing overflows.
+
+  spec situation = drill.marks[called].situation()
+  claim situation == :plain
+    or any i in 0..=called { drill.auction.bursts[i].moments().has(situation) }
 }
 
 // Where someone would be who started from a position, and followed each of these shouts.

@@ -17,7 +17,7 @@ pub fn explain(mark: Mark) -> Text {
     none => "A clean call."
     some(:price) => explain_price(mark.burst, call)
     some(:bidder) => explain_bidder(mark.burst, call)
-    some(:step) => explain_step(mark.burst, call)
+    some(:step) => explain_step(mark, call)
   }
 }
 
@@ -72,10 +72,11 @@ fn explain_bidder(burst: Burst, call: Call) -> Text {
   }
 }
 
-fn explain_step(burst: Burst, call: Call) -> Text {
-  (added, step) = (call.ask - call.price, in_figures(burst.end.step))
-  if added == burst.start.step {
-    return "You kept the old step of {in_figures(added)}. It's now {step}."
+fn explain_step(mark: Mark, call: Call) -> Text {
+  (added, step) = (call.ask - call.price, in_figures(mark.burst.end.step))
+  if mark.has_old_step() {
+    verb = if added == mark.burst.start.step { "kept" } else { "went back to" }
+    return "You {verb} the old step of {in_figures(added)}. It's now {step}."
   }
 
   if added <= 0 {

@@ -9,7 +9,8 @@ import ./samples { at, says, short_auction }
 import ./wording { words_of }
 
 fn explained(burst: Int, price: Int, holder: Bidder, ask: Int) -> Text {
-  explain(Mark { burst: short_auction().bursts[burst], attempt: Call { price, holder, ask } })
+  (auction, attempt) = (short_auction(), Call { price, holder, ask })
+  explain(Mark { burst: auction.bursts[burst], attempt, old_step: auction.old_step(burst) })
 }
 
 test "a wrong price is traced to the shout that would account for it" {
@@ -45,6 +46,8 @@ test "a wrong bidder is told apart by what they last did" {
 test "a wrong ask is given as the step that it implies" {
   expect explained(1, 885_000, :dev, 895_000)
     == "You kept the old step of $10,000. It's now $5,000."
+  expect explained(3, 902_000, :bruce, 912_000)
+    == "You went back to the old step of $10,000. It's now $5,000."
   expect explained(2, 892_000, :effie, 894_000)
     == "You asked for $2,000 more, but the step is $5,000."
   expect explained(2, 892_000, :effie, 892_000)
