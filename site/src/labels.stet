@@ -20,6 +20,8 @@ pub table occasion(situation: Situation) -> Str {
   :plain       => "in plain bidding"
 }
 
+pub const heard_twice = "Heard twice, so it's not in your record."
+
 pub fn ruling_words(ruling: Ruling) -> Text {
   match ruling {
     :accepted(price) => "Accepted at {in_figures(price)}"

@@ -1,4 +1,5 @@
 // The screen for an auction that's under way.
+import ../labels { heard_twice }
 import ../lawn/lawn { Lawn }
 import ../report/review { Review }
 import ../rules/amounts { in_figures }
@@ -38,13 +39,18 @@ pub view Rostrum(drill: Drill) {
     <Board position={drill.board()} is_behind={@is_board_behind}/>
     <div id="desk" class="desk">
       if session.is_paused {
-        <Paused is_in_burst={drill.is_in_burst()}/>
+        <Paused is_in_burst={drill.is_in_burst()} is_hearing_again={drill.is_hearing_again}/>
       } else if drill.stage is :briefing {
         <Briefing opening={drill.auction.opening}/>
       } else if drill.stage is :marked and drill.marks.last() is some(mark) and mark.is_slip() {
         <Correction mark={mark}/>
       } else {
-        <p class="prompt" class.clean={drill.stage is :marked} role="status">{prompt(drill)}</p>
+        <p class="prompt" class.clean={drill.stage is :marked} role="status">
+          <span>{prompt(drill)}</span>
+          if drill.stage is :marked and drill.marks.last()?.was_heard_twice == true {
+            " "<span class="unrecorded">{heard_twice}</span>
+          }
+        </p>
         <CallForm is_open={drill.stage is :calling}/>
       }
     </div>
@@ -75,7 +81,7 @@ view Briefing(opening: Position) {
   </div>
 }
 
-view Paused(is_in_burst: Bool) {
+view Paused(is_in_burst: Bool, is_hearing_again: Bool) {
   <div class="notice">
     <div>
       <h2>"Paused"</h2>
@@ -86,6 +92,7 @@ view Paused(is_in_burst: Bool) {
           "The auction will go on from the position on the board."
         }
       </p>
+      if is_hearing_again { <p>"You'll have heard it twice, so its call won't be recorded."</p> }
     </div>
     <button class="primary" autofocus on.click={session.resume()}>"Resume"</button>
   </div>

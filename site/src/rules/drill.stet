@@ -10,7 +10,12 @@ pub type Stage = briefing | listening(heard: Size) | calling | marked | sold
 
 // A burst and what the trainee made of it, which is none if they gave up. There's no old step until
 // the auction has had a change of step.
-pub data Mark { burst: Burst, attempt: Call?, old_step: Dollars? = none }
+pub data Mark {
+  burst: Burst,
+  attempt: Call?,
+  old_step: Dollars? = none,
+  was_heard_twice: Bool = false,
+}
 
 // The trainee had the price, its holder and the next bid. The claims here go by this, and not by
 // how the code marks a call.
@@ -56,6 +61,7 @@ pub type Drill {
   pub readonly pace: Pace,
   pub readonly marks: List<Mark>,
   pub readonly stage: Stage,
+  pub readonly is_hearing_again: Bool,
 }
   // The bursts are marked in order, and none of them twice.
   claim @marks.size <= @auction.bursts.size
@@ -86,14 +92,25 @@ pub type Drill {
     @marks.size == old @marks.size
       or (@marks.size == old @marks.size + 1 and old @stage == :calling and @stage == :marked)
   }
+  // A burst is being heard again just when it has gone back to its start after a shout came out,
+  // whichever move did that. This lasts until it's marked.
+  claim if @is_hearing_again { @is_in_burst() }
+  claim every method {
+    spec has_restarted = old @is_in_burst() and old @heard().size > 0 and @stage == :listening(0)
+    @is_hearing_again == (@is_in_burst() and (old @is_hearing_again or has_restarted))
+  }
 
 pub fn Drill.new(auction: Auction, pace: Pace) -> Drill {
   claim result.auction == auction and result.pace == pace and result.stage == :briefing
 
-  Drill { auction, pace, marks: [], stage: :briefing }
+  Drill { auction, pace, marks: [], stage: :briefing, is_hearing_again: false }
 }
 
-pub fn Drill.is_in_burst(self) -> Bool { @stage is :listening(_) | :calling }
+pub fn Drill.is_in_burst(self) -> Bool {
+  claim result == (@stage is not :briefing | :marked | :sold)
+
+  @stage is :listening(_) | :calling
+}
 
 pub fn Drill.has_just_slipped(self) -> Bool {
   claim result == (@marks.last() is some(mark) and not is_right(mark))
@@ -137,19 +154,29 @@ pub fn Drill.rewind(edit self) {
   claim @marks == old @marks
   claim @stage == if old @stage is :listening(_) | :calling { :listening(0) } else { old @stage }
 
-  if @is_in_burst() { @stage = :listening(0) }
+  if not @is_in_burst() { return }
+  if not @heard().is_empty() { @is_hearing_again = true }
+  @stage = :listening(0)
 }
 
-// Marks a call, and returns what goes in the record. A second call for the same burst is ignored.
+// Marks a call, and returns what goes in the record, which is nothing if the burst was heard twice.
+// A second call for the same burst is ignored.
 pub fn Drill.call(edit self, attempt: Call?) -> Outcome? {
-  claim (result is not none) == (old @stage is :calling)
-  claim if result is none { identical(self, old self) }
-  claim if result is some(outcome) {
-    spec burst = old @auction.bursts[old @marks.size]
-    spec made = Mark { burst, attempt, old_step: @auction.old_step(old @marks.size) }
+  claim (result is not none) == (old @stage is :calling and not old @is_hearing_again)
+  claim if old @stage is :calling {
+    spec made = Mark {
+      burst: @auction.bursts[old @marks.size],
+      attempt,
+      old_step: @auction.old_step(old @marks.size),
+      was_heard_twice: old @is_hearing_again,
+    }
     @stage is :marked
       and @marks == old @marks + [made]
-      and outcome == Outcome { situation: made.situation(), loss: charge(burst.end, attempt) }
+      and if result is some(outcome) {
+        outcome == Outcome { situation: made.situation(), loss: charge(made.burst.end, attempt) }
+      }
+  } else {
+    identical(self, old self)
   }
 
   if @stage is not :calling { return none }
@@ -157,10 +184,12 @@ pub fn Drill.call(edit self, attempt: Call?) -> Outcome? {
     burst: @auction.bursts[@marks.size],
     attempt,
     old_step: @auction.old_step(@marks.size),
+    was_heard_twice: @is_hearing_again,
   }
 
   @marks.push(mark)
-  @stage = :marked
+  (@stage, @is_hearing_again) = (:marked, false)
+  if mark.was_heard_twice { return none }
   Outcome { situation: mark.situation(), loss: mark.loss() }
 }
 
