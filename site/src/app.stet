@@ -18,11 +18,11 @@ with Voices = BrowserVoices {}
 
 // These cover every handler and task. The record only takes a call that the drill has marked, as it
 // was marked, and it's only cleared once the trainee has said yes.
-claim before saved.note(outcome) {
+claim before saved.note(_, outcome) {
   any Drill.call(_, _) returned marked { marked == outcome }
 }
 
-claim before saved.clear_record() { dialog.confirm returned true }
+claim before saved.clear_record(_) { dialog.confirm returned true }
 
 // Each auction is asked for with a mix that mix_for worked out.
 claim before Agent.list_auction(mix, _) {

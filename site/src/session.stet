@@ -23,8 +23,9 @@ live has_voices = @can_speak and saved.wants_voices
 pub fn start() {
   // A house that has just been sold isn't put up again.
   if @current is not none { @lot = Lot.all[(Int(@lot) + 1) % Lot.all.size] }
-  script = Agent.list_auction(mix_for(saved.record), saved.pace)
-  @current = Drill(Auction(script), saved.pace)
+  pace = saved.pace
+  script = Agent.list_auction(mix_for(saved.records.at(pace)), pace)
+  @current = Drill(Auction(script), pace)
   Window.scroll_to("top")
 }
 
@@ -60,9 +61,12 @@ pub fn carry_on() {
   if edit @current is some(drill) { drill.carry_on() }
 }
 
-// Each call is saved as it's marked, so an auction that's left halfway still counts.
+// Each call is saved as it's marked, so an auction that's left halfway still counts. It goes by the
+// drill's pace, since another tab may have chosen a different one by now.
 pub fn call(attempt: Call?) {
-  if edit @current is some(drill) and drill.call(attempt) is some(outcome) { saved.note(outcome) }
+  if edit @current is some(drill) and drill.call(attempt) is some(outcome) {
+    saved.note(drill.pace, outcome)
+  }
 }
 
 // The briefing, a call and a correction each wait for the trainee, and the rest runs by itself.

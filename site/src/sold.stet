@@ -24,13 +24,13 @@ pub view Sold(drill: Drill) {
           "Sold to {@close.holder.label} for {in_figures(@close.price)}."
         </h2>
         <p class="score">{score(drill)}</p>
-        <p class="outlook">{outlook(saved.record)}</p>
+        <p class="outlook">{outlook(saved.records.at(saved.pace))}</p>
       </div>
       <Starter label="Call the next auction"/>
     </div>
   </div>
   <Timeline drill={drill}/>
-  <WeakSpots record={saved.record}/>
+  <WeakSpots/>
 }
 
 fn score(drill: Drill) -> Text {

@@ -74,3 +74,17 @@ test "a perfect auction is followed by an even mix" {
     == ["All 4 of your calls were clean.", "The next auction is an even mix."]
   expect tab.texts(css(".share b")) == List.filled(4, "3 of 12 bursts")
 }
+
+test "the outlook and the record follow a change of pace at once, and the score stays" {
+  tab = take_bids()
+  call_with_two_slips(tab)
+  tab.click("Hot market")
+  expect tab.texts(css(".lead p")) == [
+    "You called 2 of 4 bursts cleanly. You lost the bidder once and the step once.",
+    "The next auction is an even mix.",
+  ]
+  expect tab.is_visible("Where you slip at the Hot market pace") and tab.count(css(".rate")) == 0
+  tab.click("Saturday")
+  expect tab.is_visible("The next auction leans on changes of step and rejected bids.")
+  expect tab.count(css(".rate")) == 4
+}

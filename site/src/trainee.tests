@@ -20,10 +20,14 @@ pub ScriptedAgent is Agent {
 
 pub fn take_bids(pace: Str = "Saturday") -> BrowserTab {
   tab = open_tab("/")
+  start_at(tab, pace)
+  tab
+}
+
+pub fn start_at(tab: BrowserTab, pace: Str) {
   tab.click(pace)
   tab.click("Start the auction")
   tab.click("Take bids")
-  tab
 }
 
 pub fn listen(tab: BrowserTab) {

@@ -3,7 +3,6 @@ import ./lawn/lawn { Lawn }
 import ./rules/auction { Burst, Line }
 import ./rules/bidding { Position, Shout }
 import ./report/weak_spots { WeakSpots }
-import ./saved
 import ./session
 import ./starter { Starter }
 
@@ -29,5 +28,5 @@ pub view Welcome() {
       <Starter label="Start the auction"/>
     </div>
   </div>
-  <WeakSpots record={saved.record}/>
+  <WeakSpots/>
 }

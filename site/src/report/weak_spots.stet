@@ -1,9 +1,10 @@
-// The trainee's record in each situation, and what the next auction will make of it.
+// The trainee's record at the chosen pace, and what the next auction will make of it.
 import widgets/dialog
 import ../labels { SituationIcon, listed, occasion, title }
 import ../rules/auction { Situation }
 import ../rules/marking { Loss }
 import ../rules/mix { burst_count, mix_for }
+import ../rules/pace { Pace }
 import ../rules/record { Record, calls_kept }
 import ../saved
 
@@ -14,36 +15,37 @@ table description(situation: Situation) -> Str {
   :plain       => "Nods, raises and full prices, to compare the rest with."
 }
 
-action clear_record() {
+action clear_record(pace: Pace) {
   skip if running
 
-  detail = "Your slips are forgotten, and the next auction has an even mix."
+  detail = "Your slips at this pace are forgotten, and its next auction has an even mix."
   if await dialog.confirm(
-    "Clear your record?",
+    "Clear your {pace.label} record?",
     detail: detail,
     accept: "Clear it",
     is_destructive: true,
   ) {
-    saved.clear_record()
+    saved.clear_record(pace)
   }
 }
 
-pub view WeakSpots(record: Record) {
-  live mix = mix_for(record)
+pub view WeakSpots() {
+  live record = saved.records.at(saved.pace)
+  live mix = mix_for(@record)
 
   <section class="weak-spots" aria-label="Where you slip">
     <header>
       <div>
-        <h2>"Where you slip"</h2>
-        <p class="finding">{finding(record)}</p>
+        <h2>"Where you slip at the {saved.pace.label} pace"</h2>
+        <p class="finding">{finding(@record)}</p>
       </div>
-      if not record.outcomes.is_empty() {
-        <button class="ghost small" on.click={clear_record()}>"Clear my record"</button>
+      if not @record.outcomes.is_empty() {
+        <button class="ghost small" on.click={clear_record(saved.pace)}>"Clear my record"</button>
       }
     </header>
     <ul class="cards">
       for situation in Situation.all {
-        <Card record={record} situation={situation} bursts={@mix.count(it => it == situation)}/>
+        <Card record={@record} situation={situation} bursts={@mix.count(it => it == situation)}/>
       }
     </ul>
   </section>

@@ -100,7 +100,7 @@ test "an auction goes on being marked when nothing more can be saved" {
 
 test "a record that can't be read doesn't stop an auction" {
   tab = open_tab("/")
-  tab.store(:local, "record", `{"outcomes":[{"situation":"thunderstorm"}]}`)
+  tab.store(:local, each("record", "records"), `{"outcomes":[{"situation":"thunderstorm"}]}`)
   tab.click("Start the auction")
   tab.click("Take bids")
   call(tab, "880", "Carla", "890")

@@ -100,7 +100,7 @@ test "a call without a next bid isn't marked or recorded" {
   expect tab.texts(css("small.danger")) == ["Type a price, such as 845."]
   expect tab.is_focused("Looking for")
   expect tab.attribute(css(".progress"), "aria-label") == "0 of 4 called, 0 slips"
-  expect tab.stored(:local, "record") is none
+  expect tab.stored(:local, "records") is none
 }
 
 test "Enter during a burst doesn't send a call or lose what's typed" {

@@ -1,0 +1,104 @@
+import test_tabs { BrowserTab, css, open_blank_tab, open_tab }
+import ./agent { Agent }
+import ./rules/auction { Situation }
+import ./rules/samples { stepping_script }
+import ./trainee { ScriptedAgent, call, call_cleanly, rates, shares, start_at, take_bids }
+
+with test_tabs, Agent = ScriptedAgent { script: stepping_script() }
+
+// The rates at Learner, Saturday and Hot market.
+fn rates_by_pace(tab: BrowserTab) -> List<List<Text>> {
+  Pace.all.map(shown => {
+    tab.click(shown.label)
+    expect tab.texts(css(".weak-spots h2")) == ["Where you slip at the {shown.label} pace"]
+    rates(tab)
+  })
+}
+
+fn clear(tab: BrowserTab, label: Str) {
+  tab.click(label)
+  tab.click("Clear my record")
+  expect tab.is_visible("Clear your {label} record?")
+  tab.click("Clear it")
+}
+
+fn last_plan() -> List<Int> {
+  mix = Agent.list_auction.calls.last()?.args.mix else panic("no auction was asked for")
+  Situation.all.map(situation => mix.count(it => it == situation))
+}
+
+const one_slip = "Change of step: 100% 1 slip in 1 call"
+
+test "each pace has its own record, which plans its auctions and is cleared alone" {
+  tab = take_bids(pace: "Hot market")
+  call(tab, "845", "Bruce", "850")
+  tab.click("Leave")
+  expect rates(tab) == [one_slip] and shares(tab) == [6, 2, 2, 2]
+  tab.click("Learner")
+  expect rates(tab) == [] and shares(tab) == [3, 3, 3, 3] and not tab.is_visible("Clear my record")
+
+  start_at(tab, "Learner")
+  expect last_plan() == [3, 3, 3, 3]
+  call_cleanly(tab, 1)
+  tab.click("Leave")
+  expect rates_by_pace(tab) == [["Change of step: 0% 0 slips in 1 call"], [], [one_slip]]
+
+  clear(tab, "Learner")
+  tab.reload()
+  expect rates_by_pace(tab) == [[], [], [one_slip]]
+  start_at(tab, "Hot market")
+  expect last_plan() == [6, 2, 2, 2]
+}
+
+// This is as the page saved it when the paces shared a record.
+const shared_record = `{"outcomes":[{"situation":"rejection","loss":"price"},{"situation":"rejection"},{"situation":"rejection","loss":"bidder"},{"situation":"rejection"}]}`
+
+test "a record that the paces shared is where all three start" {
+  tab = open_blank_tab()
+  tab.store(:local, "record", shared_record)
+  tab.visit("/")
+  start: List<Text> = ["Rejected bid: 50% 2 slips in 4 calls"]
+  expect rates_by_pace(tab) == [start, start, start]
+
+  start_at(tab, "Saturday")
+  call_cleanly(tab, 2)
+  tab.click("Leave")
+  grown: List<Text> = [
+    "Change of step: 0% 0 slips in 1 call",
+    "Rejected bid: 40% 2 slips in 5 calls",
+  ]
+  expect rates_by_pace(tab) == [start, grown, start]
+
+  clear(tab, "Learner")
+  tab.reload()
+  expect rates_by_pace(tab) == [[], grown, start]
+}
+
+test "a record that's cleared stays empty, whatever a tab with the old page saves" {
+  tab = open_tab("/")
+  tab.store(:local, "record", shared_record)
+  clear(tab, "Saturday")
+  tab.store(:local, "record", `{"outcomes":[{"situation":"plain"}]}`)
+  tab.reload()
+  start: List<Text> = ["Rejected bid: 50% 2 slips in 4 calls"]
+  expect rates_by_pace(tab) == [start, [], start]
+}
+
+test "tabs that call at different paces at the same time each add to their own" {
+  (hot, learner) = (take_bids(pace: "Hot market"), take_bids(pace: "Learner"))
+  call(hot, "845", "Bruce", "850")
+  call_cleanly(learner, 1)
+  hot.click("Leave")
+  expect rates_by_pace(hot) == [["Change of step: 0% 0 slips in 1 call"], [], [one_slip]]
+}
+
+test "the pace that the question names is cleared, though another tab has chosen another since" {
+  (tab, other) = (open_tab("/"), open_tab("/"))
+  tab.store(:local, "record", shared_record)
+  tab.click("Saturday")
+  tab.click("Clear my record")
+  other.click("Hot market")
+  expect tab.is_visible("Clear your Saturday record?")
+  tab.click("Clear it")
+  expect rates_by_pace(tab).map(cards => cards.size) == [1, 0, 1]
+}
