@@ -92,7 +92,9 @@ view Paused(is_in_burst: Bool, is_hearing_again: Bool) {
           "The auction will go on from the position on the board."
         }
       </p>
-      if is_hearing_again { <p>"You'll have heard it twice, so its call won't be recorded."</p> }
+      if is_hearing_again {
+        <p>"You'll have heard it twice, so its call won't be recorded."</p>
+      }
     </div>
     <button class="primary" autofocus on.click={session.resume()}>"Resume"</button>
   </div>

@@ -170,6 +170,7 @@ pub fn Drill.call(edit self, attempt: Call?) -> Outcome? {
       old_step: @auction.old_step(old @marks.size),
       was_heard_twice: old @is_hearing_again,
     }
+
     @stage is :marked
       and @marks == old @marks + [made]
       and if result is some(outcome) {

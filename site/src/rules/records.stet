@@ -27,14 +27,19 @@ pub fn Records.note(edit self, pace: Pace, outcome: Outcome) {
   claim every other: Situation {
     if other != outcome.situation { @at(pace).calls_in(other) == old @at(pace).calls_in(other) }
   }
-  claim every other: Pace { if other != pace { @at(other) == old @at(other) } }
+
+  claim every other: Pace {
+    if other != pace { @at(other) == old @at(other) }
+  }
 
   @at(pace).note(outcome)
 }
 
 pub fn Records.clear(edit self, pace: Pace) {
   claim @at(pace).outcomes.is_empty()
-  claim every other: Pace { if other != pace { @at(other) == old @at(other) } }
+  claim every other: Pace {
+    if other != pace { @at(other) == old @at(other) }
+  }
 
   @at(pace).outcomes.clear()
 }
