@@ -17,10 +17,13 @@ with Agent = RandomAgent {}
 with Voices = BrowserVoices {}
 
 // These cover every handler and task. The record only takes a call that the drill has marked, as it
-// was marked, and it's only cleared once the trainee has said yes.
-claim before saved.note(_, outcome) {
-  any Drill.call(_, _) returned marked { marked == outcome }
+// was marked and at the drill's pace, and it's only cleared once the trainee has said yes.
+claim before saved.note(pace, outcome) {
+  any Drill.call(drill, _) returned marked { marked == outcome and drill.pace == pace }
 }
+
+claim never uses Drill.call except [session.call]
+claim never uses saved.note except [session.call]
 
 claim before saved.clear_record(_) { dialog.confirm returned true }
 

@@ -1,8 +1,10 @@
-import test_tabs { BrowserTab, css, open_blank_tab, open_tab }
+import json
+import test_tabs { BrowserTab, css, open_blank_tab, open_tab, wait }
 import ./agent { Agent }
 import ./rules/auction { Situation }
+import ./rules/marking { Loss }
 import ./rules/samples { stepping_script }
-import ./trainee { ScriptedAgent, call, call_cleanly, rates, shares, start_at, take_bids }
+import ./trainee { ScriptedAgent, call, call_cleanly, listen, rates, shares, start_at, take_bids }
 
 with test_tabs, Agent = ScriptedAgent { script: stepping_script() }
 
@@ -101,4 +103,77 @@ test "the pace that the question names is cleared, though another tab has chosen
   expect tab.is_visible("Clear your Saturday record?")
   tab.click("Clear it")
   expect rates_by_pace(tab).map(cards => cards.size) == [1, 0, 1]
+}
+
+fn give_up(tab: BrowserTab) {
+  listen(tab)
+  tab.click("I've lost it")
+}
+
+test "giving up is recorded as a slip that lost the price" {
+  tab = take_bids()
+  give_up(tab)
+  tab.reload()
+  expect rates(tab) == [one_slip] and tab.texts(css(".losses")) == ["Lost: price 1"]
+}
+
+// What each answer adds to the true price and the true next bid, in thousands, and what it loses.
+table Answer   | price: Int | ask: Int | loss: Loss? {
+  right        | 0          | 0        | none
+  wrong_price  | 10         | 10       | :price
+  wrong_holder | 0          | 0        | :bidder
+  wrong_step   | 0          | 10       | :step
+  gives_up     | 0          | 0        | :price
+}
+
+type Hearing = unbroken | broken_before_shouts | broken_after_shouts
+
+const right_calls: List<(Int, Text, Int, Situation)> = [
+  (845, "Bruce", 847, :step_change),
+  (847, "Dev", 849, :rejection),
+  (851, "Anh", 853, :plain),
+  (852, "Carla", 853, :step_change),
+  (854, "Effie", 855, :plain),
+]
+
+fn take_turn(tab: BrowserTab, burst: Size, hearing: Hearing, answer: Answer) {
+  if hearing == :broken_after_shouts { listen(tab) }
+  if hearing != :unbroken {
+    for _ in 0..2 { tab.press("escape") }
+  }
+
+  if answer == :gives_up { return give_up(tab) }
+  (price, holder, ask, _) = right_calls[burst]
+  named = if answer == :wrong_holder { "Finn" } else { holder }
+  call(tab, "{price + answer.price}", named, "{ask + answer.ask}")
+}
+
+fn stored_calls(tab: BrowserTab, kept_at: Pace) -> List<Outcome> {
+  text = tab.stored(:local, "records") else return []
+  json.decode<Records>(text).at(kept_at).outcomes
+}
+
+test "each call on a first hearing is saved once, at its own pace, and no other call is" (
+  played: Pace,
+  turns: [(Hearing, Answer); 5],
+) {
+  set_time_limit(120s)
+  tab = take_bids(pace: played.label)
+  var expected = List<Outcome>()
+  for burst, (hearing, answer) in turns {
+    take_turn(tab, burst, hearing, answer)
+    if hearing != :broken_after_shouts {
+      expected.push(Outcome { situation: right_calls[burst].3, loss: answer.loss })
+    }
+
+    expect stored_calls(tab, played) == expected
+    if answer != :right { tab.click("Carry on") }
+  }
+
+  wait(2s)
+  expect tab.is_visible("Sold to Effie for $854,000.")
+  tab.reload()
+  for other in Pace.all {
+    expect stored_calls(tab, other) == if other == played { expected } else { [] }
+  }
 }
