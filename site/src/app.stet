@@ -3,6 +3,7 @@ import icons { Icon }
 import widgets/dialog
 import ./agent { Agent, RandomAgent }
 import ./house_rules { HouseRules }
+import ./record_book
 import ./rostrum/call_form
 import ./rostrum/rostrum { Rostrum }
 import ./rules/drill { Drill }
@@ -16,20 +17,28 @@ import ./welcome { Welcome }
 with Agent = RandomAgent {}
 with Voices = BrowserVoices {}
 
-// These cover every handler and task. The record only takes a call that the drill has marked, as it
+// These cover every handler and task. A record only takes a call that the drill has marked, as it
 // was marked and at the drill's pace, and it's only cleared once the trainee has said yes.
-claim before saved.note(pace, outcome) {
+claim before record_book.note(pace, outcome) {
   any Drill.call(drill, _) returned marked { marked == outcome and drill.pace == pace }
 }
 
 claim never uses Drill.call except [session.call]
-claim never uses saved.note except [session.call]
+claim never uses record_book.note except [session.call]
 
-claim before saved.clear_record(_) { dialog.confirm returned true }
+claim before record_book.clear(_) { dialog.confirm returned true }
 
-// Each auction is asked for with a mix that mix_for worked out.
-claim before Agent.list_auction(mix, _) {
-  any mix_for(_) returned planned { planned == mix }
+// Nothing else is written but the two choices, whose file can't reach the records' slots.
+claim never uses Storage.set except [
+  record_book.note,
+  record_book.clear,
+  saved.choose_pace,
+  saved.toggle_voices,
+]
+
+// Each auction is asked for with a mix that mix_for worked out from the record at its own pace.
+claim before Agent.list_auction(mix, pace) {
+  any mix_for(record) returned planned { planned == mix and record_book.at(pace) returned record }
 }
 
 var shows_rules = false

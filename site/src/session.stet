@@ -1,6 +1,7 @@
 // The auction that's under way, and the clock that moves it along.
 import ./agent { Agent }
 import ./lawn/lot { Lot }
+import ./record_book
 import ./rules/auction { Auction }
 import ./rules/drill { Drill }
 import ./rules/marking { Call }
@@ -24,7 +25,7 @@ pub fn start() {
   // A house that has just been sold isn't put up again.
   if @current is not none { @lot = Lot.all[(Int(@lot) + 1) % Lot.all.size] }
   pace = saved.pace
-  script = Agent.list_auction(mix_for(saved.records.at(pace)), pace)
+  script = Agent.list_auction(mix_for(record_book.at(pace)), pace)
   @current = Drill(Auction(script), pace)
   Window.scroll_to("top")
 }
@@ -65,7 +66,7 @@ pub fn carry_on() {
 // drill's pace, since another tab may have chosen a different one by now.
 pub fn call(attempt: Call?) {
   if edit @current is some(drill) and drill.call(attempt) is some(outcome) {
-    saved.note(drill.pace, outcome)
+    record_book.note(drill.pace, outcome)
   }
 }
 

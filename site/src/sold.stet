@@ -1,6 +1,7 @@
 // The screen after the hammer falls.
 import ./labels { listed }
 import ./lawn/lawn { Lawn }
+import ./record_book
 import ./report/timeline { Timeline }
 import ./report/weak_spots { WeakSpots }
 import ./rules/amounts { in_figures }
@@ -24,7 +25,7 @@ pub view Sold(drill: Drill) {
           "Sold to {@close.holder.label} for {in_figures(@close.price)}."
         </h2>
         <p class="score">{score(drill)}</p>
-        <p class="outlook">{outlook(saved.records.at(saved.pace))}</p>
+        <p class="outlook">{outlook(record_book.at(saved.pace))}</p>
       </div>
       <Starter label="Call the next auction"/>
     </div>

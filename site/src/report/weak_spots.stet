@@ -1,6 +1,7 @@
 // The trainee's record at the chosen pace, and what the next auction will make of it.
 import widgets/dialog
 import ../labels { SituationIcon, listed, occasion, title }
+import ../record_book
 import ../rules/auction { Situation }
 import ../rules/marking { Loss }
 import ../rules/mix { burst_count, mix_for }
@@ -25,12 +26,12 @@ action clear_record(pace: Pace) {
     accept: "Clear it",
     is_destructive: true,
   ) {
-    saved.clear_record(pace)
+    record_book.clear(pace)
   }
 }
 
 pub view WeakSpots() {
-  live record = saved.records.at(saved.pace)
+  live record = record_book.at(saved.pace)
   live mix = mix_for(@record)
 
   <section class="weak-spots" aria-label="Where you slip">

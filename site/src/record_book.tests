@@ -5,8 +5,9 @@ import ./rules/auction { Situation }
 import ./rules/marking { Loss }
 import ./rules/samples { stepping_script }
 import ./trainee { ScriptedAgent, call, call_cleanly, listen, rates, shares, start_at, take_bids }
+import ./voices { FakeVoices, Voices }
 
-with test_tabs, Agent = ScriptedAgent { script: stepping_script() }
+with test_tabs, Agent = ScriptedAgent { script: stepping_script() }, Voices = FakeVoices {}
 
 // The rates at Learner, Saturday and Hot market.
 fn rates_by_pace(tab: BrowserTab) -> List<List<Text>> {
@@ -17,7 +18,7 @@ fn rates_by_pace(tab: BrowserTab) -> List<List<Text>> {
   })
 }
 
-fn clear(tab: BrowserTab, label: Str) {
+fn clear_at(tab: BrowserTab, label: Str) {
   tab.click(label)
   tab.click("Clear my record")
   expect tab.is_visible("Clear your {label} record?")
@@ -45,7 +46,7 @@ test "each pace has its own record, which plans its auctions and is cleared alon
   tab.click("Leave")
   expect rates_by_pace(tab) == [["Change of step: 0% 0 slips in 1 call"], [], [one_slip]]
 
-  clear(tab, "Learner")
+  clear_at(tab, "Learner")
   tab.reload()
   expect rates_by_pace(tab) == [[], [], [one_slip]]
   start_at(tab, "Hot market")
@@ -71,7 +72,7 @@ test "a record that the paces shared is where all three start" {
   ]
   expect rates_by_pace(tab) == [start, grown, start]
 
-  clear(tab, "Learner")
+  clear_at(tab, "Learner")
   tab.reload()
   expect rates_by_pace(tab) == [[], grown, start]
 }
@@ -79,7 +80,7 @@ test "a record that the paces shared is where all three start" {
 test "a record that's cleared stays empty, whatever a tab with the old page saves" {
   tab = open_tab("/")
   tab.store(:local, "record", shared_record)
-  clear(tab, "Saturday")
+  clear_at(tab, "Saturday")
   tab.store(:local, "record", `{"outcomes":[{"situation":"plain"}]}`)
   tab.reload()
   start: List<Text> = ["Rejected bid: 50% 2 slips in 4 calls"]
@@ -175,5 +176,93 @@ test "each call on a first hearing is saved once, at its own pace, and no other 
   tab.reload()
   for other in Pace.all {
     expect stored_calls(tab, other) == if other == played { expected } else { [] }
+  }
+}
+
+test "a slip is still there after each control that isn't a call or a yes" {
+  tab = take_bids()
+  give_up(tab)
+  tab.reload()
+  for control in [
+    "Voices", "Voices", "House rules", "Got it", "Learner", "Hot market", "Saturday",
+    "Start the auction", "Leave", "Clear my record", "Cancel",
+  ] {
+    tab.click(control)
+  }
+
+  tab.reload()
+  expect rates_by_pace(tab) == [[], [one_slip], []]
+}
+
+type Screen =
+  | welcome
+  | house_rules
+  | question
+  | briefing
+  | listening
+  | calling
+  | paused
+  | verdict
+  | correction
+  | sold
+
+// Loads the page afresh on a record with calls at every pace, and goes to a screen.
+fn go_to(tab: BrowserTab, screen: Screen) {
+  records = Records.starting_from(json.decode<Record>(shared_record))
+  tab.store(:local, "records", json.encode(records))
+  tab.reload()
+  match screen {
+    :welcome => {}
+    :house_rules => tab.click("House rules")
+    :question => tab.click("Clear my record")
+    :briefing => tab.click("Start the auction")
+    else => start_at(tab, "Hot market")
+  }
+
+  if screen is :listening | :paused { wait(1100ms) }
+  if screen == :paused { tab.click("Pause") }
+  if screen == :calling { listen(tab) }
+  if screen == :verdict { call_cleanly(tab, 1) }
+  if screen == :correction { give_up(tab) }
+  if screen == :sold {
+    for _ in right_calls {
+      give_up(tab)
+      tab.click("Carry on")
+    }
+  }
+}
+
+// These are read from the screen, which has them as in "[Voices, on]", so a new one is tried too.
+fn enabled_controls(tab: BrowserTab) -> List<Text> {
+  shown = tab.screen().split('[').list()[1..].map(rest => Text(rest.cut(']').0))
+  shown
+    .filter(it => not it.ends_with(", disabled"))
+    .map(it => Text(it.strip_suffix(", on") else it.cut(':').0))
+}
+
+test "no control, key or break changes a record, unless it marks a call or confirms a clearing" {
+  set_time_limit(120s)
+  (tab, screen) = (open_tab("/"), each(Screen.all))
+  go_to(tab, screen)
+  controls = enabled_controls(tab)
+  expect ["Leave", "Clear my record", "Got it", "Clear it"].any(it => controls.has(it))
+
+  // The keys come last, all in one visit.
+  for control in controls.map(it => some(it)) + [none] {
+    go_to(tab, screen)
+    before = tab.stored(:local, "records")
+    if control is some(label) {
+      tab.click(label)
+    } else {
+      for key in ["8", "b", "escape", "escape"] { tab.press(key) }
+    }
+
+    // Hiding the tab is a break. It comes before the reload, during which no fake can be called.
+    wait(10s)
+    tab.hide()
+    tab.show()
+    tab.reload()
+    is_meant_to = control == "I've lost it" or control == "Clear it"
+    expect (control, tab.stored(:local, "records") != before) == (control, is_meant_to)
   }
 }
