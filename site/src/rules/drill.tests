@@ -1,5 +1,8 @@
 import ./auction { Script, Situation }
 import ./bidding { Bidder, Offer }
+import ./composer { compose }
+import ./mix { mix_for }
+import ./record { Record }
 import ./samples { at, says, short_auction, short_script }
 
 fn listen(edit drill: Drill) {
@@ -140,4 +143,22 @@ test "a call is put down to a change of step if it adds the old one, and else to
 
     _ = drill.call(call_of(burst.end))
   }
+}
+
+test "a trainee who only goes back to the old step, a burst later, gets six changes of step" {
+  (pace, seed) = (each(Pace.all), each(0..6))
+  var record = Record {}
+  for nth in 0..4 {
+    var drill = Drill(Auction(compose(mix_for(record), pace, 4 * seed + nth)), pace)
+    var last_start = drill.auction.opening.step
+    for burst in copy drill.auction.bursts {
+      listen(edit drill)
+      step = if burst.end.step == burst.start.step { last_start } else { burst.end.step }
+      record.note(drill.call(call_of(Position { ..burst.end, step })) else panic("not marked"))
+      last_start = burst.start.step
+    }
+  }
+
+  expect Situation.all.filter(it => record.tally(it).slips > 0) == [:step_change]
+  expect mix_for(record).count(it => it == :step_change) == 6
 }
