@@ -6,7 +6,7 @@ your slips follow a change of step, a rejected bid or a crossing into the next h
 builds the next auction around them.
 
 It's written in Stet, whose pages are experimental, and it has only been tried in Chromium. There's
-no server, and your record stays in the browser.
+no server, and your records stay in the browser.
 
     stet run --watch    # serves it at http://127.0.0.1:8080, with Node 22.15 or later
     stet prove          # proves the claims
@@ -17,8 +17,9 @@ no server, and your record stays in the browser.
 
 Type a call as `845` `C` `850` `Enter`, or click the fields and the crowd. `842.5` is $842,500 and
 `1005` is $1,005,000, and each field shows how it's being read. `Esc` pauses, as does opening the
-house rules or hiding the tab, and the burst then starts again, with empty fields. Voices has the
-browser read the shouts aloud. Calls aren't timed.
+house rules or hiding the tab, and the burst then starts again, with empty fields. If a shout had
+come out, its call then stays out of your record. Voices has the browser read the shouts aloud.
+Calls aren't timed.
 
 At the Learner pace the shouts stay up, with the rejected ones marked, and so does the last true
 position. At Saturday and Hot market, the shouts come and go, and you rule on them from memory. At
@@ -81,11 +82,17 @@ in site/src/rules, and the last item's are in site/src/app.stet.
   marked twice, and the score counts just those marks.
 - After any slip, the position for the board is the true one until the next call is marked.
   Following the next burst's shouts from there gives the position that its call is marked against.
-- A burst is found to have a change of step, a rejected bid or a crossing just when it had one. Its
-  call is put down to a moment that it had, and to plain bidding only if it had none.
-- A call that's added to the record is filed under that moment, which keeps its latest 20 in order,
-  and the others' calls are left alone. The counts are exact, the percentages are the nearest whole
-  ones, and the weakest spots are just those with the highest percentage, if that's above 0.
+- A burst is found to have a change of step, a rejected bid or a crossing just when it had one.
+- A slip that's charged to the step, and added the one from just before the latest change, is put
+  down to a change of step. Any other call is put down to a moment that its burst had, and to plain
+  bidding only if it had none. No call is put down to a moment that hasn't yet come up.
+- A burst counts as heard twice just when it went back to its start after a shout had come out. Its
+  call is marked like any other, and gives nothing to record. Every other marked call gives its
+  moment and its loss, even if the trainee gave up.
+- A call that's added to a pace's record is filed under that moment, which keeps its latest 20 in
+  order. The other moments and paces are left alone, as the other paces are by a clearing. The
+  counts are exact, the percentages are the nearest whole ones, and the weakest spots are just those
+  with the highest percentage, if that's above 0.
 - The plan for an auction has twelve bursts, with at least two of each kind. The other four go in
   proportion to the percentages of slips, each plus one, by highest averages. So a kind with a
   higher percentage never gets fewer, and the worst gets more than any kind whose percentage is
@@ -94,9 +101,11 @@ in site/src/rules, and the last item's are in site/src/app.stet.
 - A composed auction has as many bursts as its plan. Unless the composer gets to its hundredth
   draft, it also has just the plan's number of each kind, with one moment at most to a burst. That
   holds because each draft is checked as it's made, and thrown away if it fails.
-- On the page, a call only goes to `saved.note` once the drill has marked it, and
-  `saved.clear_record` only follows a yes in a dialog. An auction is only asked for with a plan that
-  was made as above. These rest on Stet's model of a page, which is experimental.
+- On the page, `record_book.note` only gets what the drill gave it to record, at that drill's pace,
+  and `record_book.clear` only follows a yes in a dialog. Nothing writes to storage but those two,
+  choosing a pace and turning Voices on or off. An auction is only asked for with a plan that was
+  made as above, from what `record_book.at` gave for its pace. These rest on Stet's model of a page,
+  which is experimental.
 
 ## What's only tested
 
@@ -106,9 +115,13 @@ in site/src/rules, and the last item's are in site/src/app.stet.
 - Reading a typed price, putting a shout or a ruling into words, and explaining a slip. A model
   listener follows composed auctions at every pace, from the words alone, and makes each mistake
   that an explanation can blame.
-- What joins the page to the rules: that the call which is marked is the one that was typed, that
-  each is saved just once, that nothing else changes the saved record, that the plan is made from
-  it, and that a break rewinds the burst.
+- What joins the page to the rules: that the call which is marked is the one that was typed, that a
+  break rewinds the burst, and that the pace which is cleared is the one in the question.
+- That each call on a first hearing is saved, and just once. A page test draws every kind of answer
+  and the place of each break, and reads what's saved after each call.
+- That record_book.stet reads and writes the right record, starting from one that the paces shared,
+  and that choosing a pace or Voices leaves the records alone. A page test presses every control
+  that it finds on ten screens, and sees whether what's saved has changed.
 - All that's drawn, timed or saved, including that the board and the lawn show what they're given,
   and for long enough. Page tests read the figures and the chart back against an auction that was
   worked by hand. Another plays two composed auctions from the speech bubbles alone.
@@ -120,9 +133,9 @@ in site/src/rules, and the last item's are in site/src/app.stet.
 
 ## The code
 
-In site/src, rules/ has the rules, with no vars or views. session.stet runs the auction, and
-saved.stet keeps the record. lawn/ draws the scene, rostrum/ takes the calls, and report/ shows how
-they went.
+In site/src, rules/ has the rules, with no vars or views. session.stet runs the auction,
+record_book.stet keeps the records, and saved.stet the choice of pace and Voices. lawn/ draws the
+scene, rostrum/ takes the calls, and report/ shows how they went.
 
 The page uses Stet's look, icons, dialogs and tabs. It leaves out widgets/shortcuts, whose plain
 letters don't work inside a text field, which is where A to F are needed. It leaves out
