@@ -19,7 +19,7 @@ Type a call as `845` `C` `850` `Enter`, or click the fields and the crowd. `842.
 `1005` is $1,005,000, and each field shows how it's being read. `Esc` pauses, as does opening the
 house rules or hiding the tab, and the burst then starts again, with empty fields. If a shout had
 come out, its call then stays out of your record. Voices has the browser read the shouts aloud.
-Calls aren't timed.
+Calls are timed if "On the clock" is switched on, beside the choice of pace.
 
 At the Learner pace the shouts stay up, with the rejected ones marked, and so does the last true
 position. At Saturday and Hot market, the shouts come and go, and you rule on them from memory. At
@@ -36,7 +36,7 @@ The brief leaves these open, so they were decided here or by the owner's tickets
   holder is told it's their own bid, whatever its amount.
 - A request for a new step is always granted, and isn't a bid.
 - A wrong call is one slip, charged to the first of price, bidder and step that's wrong. Giving up
-  loses the price. A call that's blank or can't be read isn't marked.
+  loses the price. A call that's blank or can't be read isn't marked, unless its time is up.
 - A comma or a space in a price has to set off thousands, so `842,5` can't be read.
 - The old step is the one that stood just before the auction's latest change of step, however many
   bursts ago that was. A slip that's charged to the step, and added exactly the old step, is put
@@ -49,12 +49,39 @@ The brief leaves these open, so they were decided here or by the owner's tickets
   marked, corrected and scored, but isn't recorded, clean or not, at any pace. The pause notice, the
   verdict and the review all say so. A break before the first shout, or between bursts, is free.
 - Each pace has its own record, of your last 20 calls after each moment, and in plain bidding. Each
-  of those four gets two bursts of that pace's next auction, and four more are shared by rate of
-  slips. A call goes to the pace that its auction was started at.
+  of those four gets two bursts of that pace's next auction, and four more are shared by
+  trouble. A call goes to the pace that its auction was started at.
 - "Where you slip", and what's said of the next auction after a sale, are about the chosen pace.
   Clearing empties just the pace that its question names.
 - A record that was saved before each pace had its own is the starting record of all three.
 - Each call is saved as it's marked. Leaving or reloading ends the auction, and keeps its calls.
+
+These are the rules of the clock.
+
+| Pace | Slow from | Time's up at |
+|-|-|-|
+| Learner | 10.0 s | 20.0 s |
+| Saturday | 5.0 s | 10.0 s |
+| Hot market | 4.0 s | 8.0 s |
+
+- The switch starts off, and is remembered. An auction keeps the setting that it started with.
+- A call's time runs from when "Call it" becomes available until it's marked, rounded down to a
+  tenth of a second. The time left shows beside the fields, and the verdict or correction and the
+  review give the time taken. After a break, the restarted burst's call gets a fresh clock.
+- A clean call that reaches "Slow from" is slow, and is still clean. A slip or an untimed call is
+  never slow. The score counts slow calls, and the dots, the chart and the cards set them apart.
+- When time's up, the fields are marked as they stand, and the call's time is the limit. Anything
+  blank or unreadable is wrong, and isn't quoted. If all three are right, it's clean and slow.
+- For a second after that, nothing presses "Carry on" or gets into the fields. The buttons at the
+  top of the page still work, including Leave, and so does `Esc`.
+- A recorded call keeps its time. Timed and untimed calls share a record, and calls that were saved
+  before there was a clock are untimed.
+- A card's percentage is of slips alone. If it has clean timed calls, it shows how many were slow,
+  and their typical time, which is the middle one, or the longer of the two middle ones.
+- A kind's trouble is its slips plus half its slow calls, as the nearest whole percentage of its
+  calls, with a half rounded up. It plans the next auction whether the clock is on or off.
+- If there are slow calls, "Where you slip" names every kind that has the highest percentage of
+  them, rounded the same way. Nothing promises an even mix unless the plan is even.
 
 These must always hold.
 
@@ -63,6 +90,10 @@ These must always hold.
 - Only a marked call or a confirmed clearing changes a record.
 - A slip is never put down to a moment that hasn't yet come up in its auction.
 - After any slip, recorded or not, the true position is shown, so one mistake is charged only once.
+- A trainee is timed only while a call is due and the auction is running. Shouts, verdicts,
+  corrections and breaks never count.
+- The clock never turns a right call into a slip, or has a burst marked twice.
+- A record with no slow calls is planned by its percentages of slips.
 
 ## What's proved
 
