@@ -20,7 +20,7 @@ pub view Review(mark: Mark) {
       </h3>
       if mark.is_slip() {
         <p>{explain(mark)}</p>
-        if mark.attempt is some(call) { <Called call={call} truth={@truth}/> }
+        if mark.attempt is some(call) and call != (Call {}) { <Called call={call} truth={@truth}/> }
       }
       <p class="truth">
         "It's {in_figures(@truth.price)} with {@truth.holder.label}, "
@@ -32,14 +32,23 @@ pub view Review(mark: Mark) {
   </div>
 }
 
+// This quotes just the parts that the trainee gave.
 view Called(call: Call, truth: Position) {
   <p class="called">
     "You called "
-    <Said text={in_figures(call.price)} is_right={call.price == truth.price}/>
-    " with "
-    <Said text={call.holder.label} is_right={call.holder == truth.holder}/>
-    ", looking for "
-    <Said text={in_figures(call.ask)} is_right={call.ask == truth.ask()}/>
+    if call.price is some(price) {
+      <Said text={in_figures(price)} is_right={price == truth.price}/>
+    } else {
+      "no price"
+    }
+    if call.holder is some(holder) {
+      " with "
+      <Said text={holder.label} is_right={holder == truth.holder}/>
+    }
+    if call.ask is some(ask) {
+      ", looking for "
+      <Said text={in_figures(ask)} is_right={ask == truth.ask()}/>
+    }
     "."
   </p>
 }

@@ -36,7 +36,7 @@ pub fn Mark.is_slip(self) -> Bool {
 
 // Whether the call lost the step by adding the old one.
 pub fn Mark.has_old_step(self) -> Bool {
-  @loss() == :step and @attempt is some(call) and call.ask - call.price == @old_step
+  @loss() == :step and @attempt?.ask is some(ask) and ask - @burst.end.price == @old_step
 }
 
 // What the call is put down to, both in the record and in what the trainee is told.
@@ -45,9 +45,9 @@ pub fn Mark.situation(self) -> Situation {
     == if @attempt is some(call)
         and call.price == @burst.end.price
         and call.holder == @burst.end.holder
-        and call.ask != call.price + @burst.end.step
+        and call.ask != @burst.end.price + @burst.end.step
         and @old_step is some(step)
-        and call.ask == call.price + step {
+        and call.ask == @burst.end.price + step {
           :step_change
         } else {
           @burst.situation()

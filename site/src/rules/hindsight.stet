@@ -22,13 +22,14 @@ pub fn explain(mark: Mark) -> Text {
 }
 
 fn explain_price(burst: Burst, call: Call) -> Text {
-  over_by = call.price - burst.end.price
+  price = call.price else return "You hadn't typed a price that could be read."
+  over_by = price - burst.end.price
   distance = "You were {in_figures(over_by.abs())} {if over_by > 0 { "over" } else { "under" }}"
   if over_by % hundred_thousand == 0 { return "{distance}, in the wrong hundred thousand." }
 
   // Several mistakes may give this price, and the holder that was called can tell them apart.
   mistakes = List.filled_by(burst.lines.size, i => mistaking(burst, i))
-  suspects = mistakes.filter(it => it.price == call.price)
+  suspects = mistakes.filter(it => it.price == price)
   likeliest = suspects.last_where(it => it.holder == call.holder) else suspects.last()
   mistake = likeliest else return "{distance}."
 
@@ -61,8 +62,10 @@ fn mistaking(burst: Burst, mistaken: Size) -> Mistake {
 }
 
 fn explain_bidder(burst: Burst, call: Call) -> Text {
-  (named, holder) = (call.holder.label, burst.end.holder.label)
-  theirs = burst.lines.filter(line => line.shout.bidder == call.holder)
+  holder = burst.end.holder.label
+  picked = call.holder else return "You hadn't picked a bidder, and it's with {holder}."
+  named = picked.label
+  theirs = burst.lines.filter(line => line.shout.bidder == picked)
   last_bid = theirs.last_where(line => line.shout.offer is not :request_step(_))
   match (last_bid else theirs.last())?.ruling() {
     some(:rejected(fault)) => "{named}'s bid was {fault_words(fault)}, so it's with {holder}."
@@ -73,7 +76,9 @@ fn explain_bidder(burst: Burst, call: Call) -> Text {
 }
 
 fn explain_step(mark: Mark, call: Call) -> Text {
-  (added, step) = (call.ask - call.price, in_figures(mark.burst.end.step))
+  step = in_figures(mark.burst.end.step)
+  ask = call.ask else return "You hadn't typed a next bid that could be read. The step is {step}."
+  added = ask - mark.burst.end.price
   if mark.has_old_step() {
     verb = if added == mark.burst.start.step { "kept" } else { "went back to" }
     return "You {verb} the old step of {in_figures(added)}. It's now {step}."

@@ -54,6 +54,20 @@ test "a wrong ask is given as the step that it implies" {
     == "The next bid has to be one step above the price, and the step is $5,000."
 }
 
+test "a part that's missing is said to be, and one that was given is explained as usual" {
+  (attempt, explanation) = each(
+    (Call { holder: :dev, ask: 890_000 }, "You hadn't typed a price that could be read."),
+    (Call { price: 885_000 }, "You hadn't picked a bidder, and it's with Dev."),
+    (
+      Call { price: 885_000, holder: :dev },
+      "You hadn't typed a next bid that could be read. The step is $5,000.",
+    ),
+    (Call { price: 880_000 }, "You were $5,000 under, as if you'd missed a bid from Dev."),
+  )
+  expect explain(Mark { burst: short_auction().bursts[1], attempt, old_step: 10_000 })
+    == explanation
+}
+
 test "whoever only asked for a step doesn't hold the bid" {
   var burst = Burst(at(840_000, :anh, 5_000))
   burst.hear(says(:dev, :request_step(1_000)))
@@ -125,7 +139,8 @@ test "a wrong price is blamed on a shout just when mistaking it gives that price
   for burst in composed_bursts(seed, pace) {
     mistakes = List.filled_by(burst.lines.size, i => (burst.lines[i], call_with_mistake(burst, i)))
     rises = burst.lines.map(line => line.after().price - line.before.price)
-    prices = mistakes.map(it => Int(it.1.price)) + rises.map(rise => burst.end.price - rise)
+    prices = mistakes.map(it => Int(it.1.price else panic("no price")))
+      + rises.map(rise => burst.end.price - rise)
     for price in prices.filter(it => (it - burst.end.price) % 100_000 != 0) {
       for holder in Bidder.all {
         explanation = explain(Mark { burst, attempt: Call { price, holder, ask: price + 1 } })

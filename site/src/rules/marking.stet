@@ -2,8 +2,9 @@
 import json { Json }
 import ./bidding { Bidder, Dollars, Position }
 
-// "I have this price, with this bidder, and I'm asking for that."
-pub data Call { price: Dollars, holder: Bidder, ask: Dollars }
+// "I have this price, with this bidder, and I'm asking for that." A part is none if it was blank or
+// couldn't be read when time ran out.
+pub data Call { price: Dollars? = none, holder: Bidder? = none, ask: Dollars? = none }
 
 pub type Loss = price | bidder | step
 pub Loss is Json
@@ -25,7 +26,7 @@ pub fn charge(truth: Position, attempt: Call?) -> Loss? {
       and call.ask == truth.price + truth.step)
 
   // Nobody is told that they lost the step when they added the right one.
-  claim if attempt is some(call) and call.ask - call.price == truth.step { result != :step }
+  claim if attempt?.price is some(price) and attempt?.ask == price + truth.step { result != :step }
 
   call = attempt else return :price
   if call.price != truth.price { return :price }

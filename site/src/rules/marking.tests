@@ -16,3 +16,10 @@ test "missing a bid is one mistake, though it makes all three answers wrong" {
 }
 
 test "giving up loses the price" { expect charge(truth, none) == :price }
+
+test "a part that's missing is wrong" {
+  expect charge(truth, Call {}) == :price
+  expect charge(truth, Call { holder: :carla, ask: 850_000 }) == :price
+  expect charge(truth, Call { price: 845_000, ask: 850_000 }) == :bidder
+  expect charge(truth, Call { price: 845_000, holder: :carla }) == :step
+}
