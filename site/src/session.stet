@@ -65,7 +65,7 @@ pub fn carry_on() {
 // Each call is saved as it's marked, so an auction that's left halfway still counts. It goes by the
 // drill's pace, since another tab may have chosen a different one by now.
 pub fn call(attempt: Call?) {
-  if edit @current is some(drill) and drill.call(attempt) is some(outcome) {
+  if edit @current is some(drill) and drill.call(attempt, Clock.monotonic()) is some(outcome) {
     record_book.note(drill.pace, outcome)
   }
 }
@@ -78,7 +78,7 @@ task keep_time {
   drill = @current else return
   if drill.stage is :listening(_) {
     await let_shout_ring(drill)
-    if edit @current is some(latest) { latest.hear_next() }
+    if edit @current is some(latest) { latest.hear_next(Clock.monotonic()) }
   } else if drill.stage is :marked and not drill.has_just_slipped() {
     await sleep(clean_call_time)
     carry_on()

@@ -5,16 +5,18 @@ import ./bidding { Dollars, Position, Shout }
 import ./marking { Call, Loss, charge }
 import ./pace { Pace }
 import ./record { Outcome }
+import ./timing { Timing }
 
 pub type Stage = briefing | listening(heard: Size) | calling | marked | sold
 
 // A burst and what the trainee made of it, which is none if they gave up. There's no old step until
-// the auction has had a change of step.
+// the auction has had a change of step, and no timing unless it's on the clock.
 pub data Mark {
   burst: Burst,
   attempt: Call?,
   old_step: Dollars? = none,
   was_heard_twice: Bool = false,
+  timing: Timing? = none,
 }
 
 // The trainee had the price, its holder and the next bid. The claims here go by this, and not by
@@ -32,6 +34,12 @@ pub fn Mark.is_slip(self) -> Bool {
   claim result == not is_right(self)
 
   @loss() is not none
+}
+
+pub fn Mark.is_slow(self) -> Bool {
+  claim result == (is_right(self) and @timing is some(timing) and timing.is_long())
+
+  not @is_slip() and @timing?.is_long() == true
 }
 
 // Whether the call lost the step by adding the old one.
@@ -59,9 +67,11 @@ pub fn Mark.situation(self) -> Situation {
 pub type Drill {
   pub readonly auction: Auction,
   pub readonly pace: Pace,
+  pub readonly is_timed: Bool,
   pub readonly marks: List<Mark>,
   pub readonly stage: Stage,
   pub readonly is_hearing_again: Bool,
+  pub readonly clock_start: MonotonicTime?,
 }
   // The bursts are marked in order, and none of them twice.
   claim @marks.size <= @auction.bursts.size
@@ -77,6 +87,7 @@ pub type Drill {
   }
   // No move changes the auction, and none takes back or changes a mark.
   claim every method { @auction == old @auction and @pace == old @pace }
+  claim every method { @is_timed == old @is_timed }
   claim every method { (old @marks).is_prefix_of(@marks) }
   // Nobody is marked on a bid that they didn't hear. A burst starts with no shouts, they come out
   // one at a time, the trainee's turn comes after the last, and only then can there be a mark.
@@ -99,11 +110,37 @@ pub type Drill {
     spec has_restarted = old @is_in_burst() and old @heard().size > 0 and @stage == :listening(0)
     @is_hearing_again == (@is_in_burst() and (old @is_hearing_again or has_restarted))
   }
+  // There's a clock only while a call is due, so a restarted burst keeps none of its time. No move
+  // sets it forward or back.
+  claim (@clock_start is not none) == (@is_timed and @stage == :calling)
+  claim every method {
+    if old @stage == :calling and @stage == :calling { @clock_start == old @clock_start }
+  }
 
-pub fn Drill.new(auction: Auction, pace: Pace) -> Drill {
+pub fn Drill.new(auction: Auction, pace: Pace, is_timed: Bool = false) -> Drill {
   claim result.auction == auction and result.pace == pace and result.stage == :briefing
+  claim result.is_timed == is_timed
 
-  Drill { auction, pace, marks: [], stage: :briefing, is_hearing_again: false }
+  Drill {
+    auction,
+    pace,
+    is_timed,
+    marks: [],
+    stage: :briefing,
+    is_hearing_again: false,
+    clock_start: none,
+  }
+}
+
+// How the call that's due stands on the clock, if it's on one.
+pub fn Drill.timing(self, now: MonotonicTime) -> Timing? {
+  claim (result is not none) == (@is_timed and @stage == :calling)
+  claim if result is some(timing) and @clock_start is some(start) {
+    timing.pace == @pace and timing.elapsed == now - start
+  }
+
+  start = try @clock_start
+  Timing { pace: @pace, elapsed: now - start }
 }
 
 pub fn Drill.is_in_burst(self) -> Bool {
@@ -130,9 +167,10 @@ pub fn Drill.carry_on(edit self) {
   @stage = if @marks.size == @auction.bursts.size { :sold } else { :listening(0) }
 }
 
-// Lets the next shout out. After the last one, it's the trainee's turn.
-pub fn Drill.hear_next(edit self) {
+// Lets the next shout out. After the last one, it's the trainee's turn, and any clock starts.
+pub fn Drill.hear_next(edit self, now: MonotonicTime) {
   claim @marks == old @marks
+  claim if @clock_start != old @clock_start { @clock_start == now }
   claim if old @stage is :listening(_) {
     spec lines = @auction.bursts[@marks.size].lines
     if old @heard() == lines {
@@ -147,6 +185,7 @@ pub fn Drill.hear_next(edit self) {
   :listening(heard) = @stage else return
   has_more = heard < @auction.bursts[@marks.size].lines.size
   @stage = if has_more { :listening(heard + 1) } else { :calling }
+  if @is_timed and not has_more { @clock_start = now }
 }
 
 // A burst that was interrupted is heard again from its start.
@@ -156,42 +195,66 @@ pub fn Drill.rewind(edit self) {
 
   if not @is_in_burst() { return }
   if not @heard().is_empty() { @is_hearing_again = true }
-  @stage = :listening(0)
+  (@stage, @clock_start) = (:listening(0), none)
 }
 
 // Marks a call, and returns what goes in the record, which is nothing if the burst was heard twice.
-// A second call for the same burst is ignored.
-pub fn Drill.call(edit self, attempt: Call?) -> Outcome? {
-  claim (result is not none) == (old @stage is :calling and not old @is_hearing_again)
-  claim if old @stage is :calling {
+// A second call for the same burst is ignored, and so is an unfinished one until time's up.
+pub fn Drill.call(edit self, attempt: Call?, now: MonotonicTime) -> Outcome? {
+  spec has_blank =
+    attempt is some(call) and (call.price is none or call.holder is none or call.ask is none)
+  spec is_taken =
+    old @stage is :calling and (not has_blank or (old self).timing(now)?.has_run_out() == true)
+  claim (result is not none) == (is_taken and not old @is_hearing_again)
+  claim if is_taken {
     spec made = Mark {
       burst: @auction.bursts[old @marks.size],
       attempt,
       old_step: @auction.old_step(old @marks.size),
       was_heard_twice: old @is_hearing_again,
+      timing: (old self).timing(now),
     }
 
     @stage is :marked
       and @marks == old @marks + [made]
       and if result is some(outcome) {
-        outcome == Outcome { situation: made.situation(), loss: charge(made.burst.end, attempt) }
+        outcome == Outcome {
+          situation: made.situation(),
+          loss: charge(made.burst.end, attempt),
+          tenths: made.timing?.tenths(),
+          is_slow: made.is_slow(),
+        }
       }
   } else {
     identical(self, old self)
   }
 
+  // However late it is, a right call is never turned away or made a slip.
+  claim if old @stage is :calling
+      and is_right(Mark { burst: @auction.bursts[old @marks.size], attempt }) {
+    @stage is :marked and not @has_just_slipped() and result?.loss is none
+  }
+
   if @stage is not :calling { return none }
+  timing = @timing(now)
+  if attempt?.is_finished() == false and timing?.has_run_out() != true { return none }
   mark = Mark {
     burst: @auction.bursts[@marks.size],
     attempt,
     old_step: @auction.old_step(@marks.size),
     was_heard_twice: @is_hearing_again,
+    timing,
   }
 
   @marks.push(mark)
-  (@stage, @is_hearing_again) = (:marked, false)
+  (@stage, @is_hearing_again, @clock_start) = (:marked, false, none)
   if mark.was_heard_twice { return none }
-  Outcome { situation: mark.situation(), loss: mark.loss() }
+  Outcome {
+    situation: mark.situation(),
+    loss: mark.loss(),
+    tenths: timing?.tenths(),
+    is_slow: mark.is_slow(),
+  }
 }
 
 // The position that the trainee is shown, if any. After a slip it stays up for the whole of the

@@ -7,7 +7,7 @@ import ./samples { at, says, short_auction, short_script }
 
 fn listen(edit drill: Drill) {
   drill.carry_on()
-  while drill.stage is :listening(_) { drill.hear_next() }
+  while drill.stage is :listening(_) { drill.hear_next(Clock.monotonic()) }
 }
 
 fn call_of(position: Position) -> Call {
@@ -18,12 +18,12 @@ test "a call isn't marked before the burst is over, or marked twice" {
   var drill = Drill(short_auction(), :saturday)
   right = Call { price: 880_000, holder: :carla, ask: 890_000 }
   drill.carry_on()
-  drill.hear_next()
-  drill.hear_next()
-  expect drill.call(right) is none
-  drill.hear_next()
-  expect drill.call(right) == Outcome { situation: :plain, loss: none }
-  expect drill.call(none) is none
+  drill.hear_next(Clock.monotonic())
+  drill.hear_next(Clock.monotonic())
+  expect drill.call(right, Clock.monotonic()) is none
+  drill.hear_next(Clock.monotonic())
+  expect drill.call(right, Clock.monotonic()) == Outcome { situation: :plain, loss: none }
+  expect drill.call(none, Clock.monotonic()) is none
   expect drill.marks.size == 1
 }
 
@@ -32,7 +32,7 @@ test "the board goes blank during a burst, except for a learner or after a slip"
   var drill = Drill(short_auction(), pace)
   listen(edit drill)
   expect drill.board() == if pace == :learner { some(at(860_000, :anh, 10_000)) } else { none }
-  _ = drill.call(Call { price: 870_000, holder: :bruce, ask: 880_000 })
+  _ = drill.call(Call { price: 870_000, holder: :bruce, ask: 880_000 }, Clock.monotonic())
   expect drill.board() == at(880_000, :carla, 10_000)
   listen(edit drill)
   expect drill.board() == at(880_000, :carla, 10_000)
@@ -46,7 +46,8 @@ test "losing the bidder or the step, or giving up, keeps the board up too" {
       some(Call { price: 880_000, holder: :bruce, ask: 890_000 }),
       some(Call { price: 880_000, holder: :carla, ask: 885_000 }),
       none,
-    )
+    ),
+    Clock.monotonic(),
   )
   listen(edit drill)
   expect drill.board() == at(880_000, :carla, 10_000)
@@ -58,12 +59,12 @@ test "every shout of the script is in the air in its turn, before the call is du
   for shouts in short_script().bursts {
     drill.carry_on()
     for shout in shouts {
-      drill.hear_next()
+      drill.hear_next(Clock.monotonic())
       expect drill.stage is :listening(_) and drill.in_the_air().last()?.shout == shout
     }
 
-    drill.hear_next()
-    expect drill.call(none) is not none
+    drill.hear_next(Clock.monotonic())
+    expect drill.call(none, Clock.monotonic()) is not none
   }
 }
 
@@ -84,7 +85,7 @@ test "each lapse of a trainee who reads the board is charged just once" (lapses:
     if drill.board() is some(shown) { belief = copy shown }
     for line in drill.heard() { belief = belief.after(line.shout) }
     if has_lapse { belief.price += 100_000 }
-    _ = drill.call(call_of(belief))
+    _ = drill.call(call_of(belief), Clock.monotonic())
   }
 
   drill.carry_on()
@@ -109,7 +110,7 @@ fn auction_of(bursts: [List<(Bidder, Cry)>]) -> Auction {
 
 fn outcome_of(drill: Drill, attempt: Call?) -> Outcome? {
   var trial = copy drill
-  trial.call(attempt)
+  trial.call(attempt, Clock.monotonic())
 }
 
 test "a call is put down to a change of step if it adds the old one, and else to its own burst" (
@@ -141,7 +142,7 @@ test "a call is put down to a change of step if it adds the old one, and else to
         == Outcome { situation: own, loss: :price }
     }
 
-    _ = drill.call(call_of(burst.end))
+    _ = drill.call(call_of(burst.end), Clock.monotonic())
   }
 }
 
@@ -154,11 +155,33 @@ test "a trainee who only goes back to the old step, a burst later, gets six chan
     for burst in copy drill.auction.bursts {
       listen(edit drill)
       step = if burst.end.step == burst.start.step { last_start } else { burst.end.step }
-      record.note(drill.call(call_of(Position { ..burst.end, step })) else panic("not marked"))
+      record.note(
+        drill.call(call_of(Position { ..burst.end, step }), Clock.monotonic())
+          else panic("not marked")
+      )
       last_start = burst.start.step
     }
   }
 
   expect Situation.all.filter(it => record.tally(it).slips > 0) == [:step_change]
   expect mix_for(record).count(it => it == :step_change) == 6
+}
+
+test "an unfinished call is only marked once time's up, which it never is off the clock" {
+  (is_timed, time) = (each(true, false), each(9999ms, 10s, 1m))
+  var drill = Drill(short_auction(), :saturday, is_timed: is_timed)
+  listen(edit drill)
+  outcome = drill.call(Call { price: 880_000 }, Clock.monotonic() + time)
+  if is_timed and time >= 10s {
+    expect outcome == Outcome { situation: :plain, loss: :bidder, tenths: 100 }
+  } else {
+    expect outcome is none and drill.stage == :calling
+  }
+}
+
+test "a right call that's past the limit is clean and slow" {
+  var drill = Drill(short_auction(), :hot, is_timed: true)
+  listen(edit drill)
+  expect drill.call(call_of(at(880_000, :carla, 10_000)), Clock.monotonic() + 1h)
+    == Outcome { situation: :plain, loss: none, tenths: 80, is_slow: true }
 }

@@ -6,6 +6,10 @@ import ./bidding { Bidder, Dollars, Position }
 // couldn't be read when time ran out.
 pub data Call { price: Dollars? = none, holder: Bidder? = none, ask: Dollars? = none }
 
+pub fn Call.is_finished(self) -> Bool {
+  @price is not none and @holder is not none and @ask is not none
+}
+
 pub type Loss = price | bidder | step
 pub Loss is Json
 

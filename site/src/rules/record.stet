@@ -2,12 +2,19 @@
 import json { Json }
 import ./auction { Situation }
 import ./marking { Loss }
+import ./timing { Tenths }
 
 // Older calls are forgotten, so that a weakness that's been mended stops being drilled.
 pub const calls_kept = 20
 
-// One call, which was clean if it has no loss.
-pub data Outcome { situation: Situation, loss: Loss? }
+// One call, which was clean if it has no loss, and untimed if it has no time.
+pub data Outcome {
+  situation: Situation,
+  loss: Loss?,
+  tenths: Tenths? = none,
+  is_slow: Bool = false,
+} where not is_slow or (loss is none and tenths is not none)
+
 pub Outcome is Json
 
 pub data Tally { calls: Size, slips: Size } where slips <= calls
