@@ -14,6 +14,7 @@
   --auction-red: #c5352b;
 
   --clean: light-dark(#25794f, #62c592);
+  --slow: light-dark(#8f6200, #e9c25b);
   --slip: light-dark(#c5352b, #ff8c80);
 }
 

@@ -3,7 +3,9 @@ import icons { Icon }
 import ./rules/amounts { in_figures }
 import ./rules/auction { Situation }
 import ./rules/bidding { Ruling }
+import ./rules/drill { Mark }
 import ./rules/hindsight { fault_words }
+import ./rules/timing { in_seconds }
 
 pub table title(situation: Situation) -> Str {
   :step_change => "Change of step"
@@ -21,6 +23,13 @@ pub table occasion(situation: Situation) -> Str {
 }
 
 pub const heard_twice = "Heard twice, so it's not in your record."
+
+// What a verdict, a correction and a review say of a call's time, if it has one.
+pub fn time_words(mark: Mark) -> Text? {
+  timing = try mark.timing
+  time = in_seconds(timing.tenths())
+  if mark.is_slow() { "It was slow, at {time}." } else { "It took {time}." }
+}
 
 pub fn ruling_words(ruling: Ruling) -> Text {
   match ruling {

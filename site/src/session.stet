@@ -6,6 +6,7 @@ import ./rules/auction { Auction }
 import ./rules/drill { Drill }
 import ./rules/marking { Call }
 import ./rules/mix { mix_for }
+import ./rules/timing { Tenths, tenth }
 import ./rules/wording { words_of }
 import ./saved
 import ./voices { Voices, pitch_of }
@@ -16,6 +17,7 @@ const time_per_letter = 20ms
 
 pub var current: Drill? = none
 pub var is_paused = false
+pub var tenths_left: Tenths? = none
 pub var lot = Lot.all[Random.below(Lot.all.size)]
 pub var can_speak = Voices.is_available()
 
@@ -26,7 +28,7 @@ pub fn start() {
   if @current is not none { @lot = Lot.all[(Int(@lot) + 1) % Lot.all.size] }
   pace = saved.pace
   script = Agent.list_auction(mix_for(record_book.at(pace)), pace)
-  @current = Drill(Auction(script), pace)
+  @current = Drill(Auction(script), pace, is_timed: saved.wants_clock)
   Window.scroll_to("top")
 }
 
@@ -82,6 +84,17 @@ task keep_time {
   } else if drill.stage is :marked and not drill.has_just_slipped() {
     await sleep(clean_call_time)
     carry_on()
+  }
+}
+
+// The clock is read afresh at each tenth, so that late timers can't add up to extra time.
+task count_down {
+  restart on @current?.clock_start
+
+  @tenths_left = none
+  while @current?.timing(Clock.monotonic()) is some(timing) {
+    @tenths_left = timing.tenths_left()
+    await sleep(timing.elapsed.round_down(tenth) + tenth - timing.elapsed)
   }
 }
 

@@ -2,7 +2,7 @@
 
 fieldset { display: grid; grid-template-columns: repeat(3, minmax(0, 1fr)); gap: 0.4rem; min-width: 0; margin: 0; padding: 0; border: 0; }
 
-label {
+fieldset label {
   position: relative;
   display: block;
   padding: 0.5rem 0.65rem;
@@ -10,11 +10,14 @@ label {
   border-radius: var(--radius);
   line-height: 1.25;
 }
-label:hover { background: var(--muted); }
-label:has(:checked) { border-color: var(--primary-text); background: color-mix(in srgb, var(--primary) 12%, transparent); box-shadow: 0 0 0 1px var(--primary-text); }
-label:has(:focus-visible) { outline: 2px solid var(--ring); outline-offset: 3px; }
+fieldset label:hover { background: var(--muted); }
+fieldset label:has(:checked) { border-color: var(--primary-text); background: color-mix(in srgb, var(--primary) 12%, transparent); box-shadow: 0 0 0 1px var(--primary-text); }
+fieldset label:has(:focus-visible) { outline: 2px solid var(--ring); outline-offset: 3px; }
 
-input { position: absolute; inset: 0; width: 100%; height: 100%; margin: 0; opacity: 0; cursor: pointer; }
+fieldset input { position: absolute; inset: 0; width: 100%; height: 100%; margin: 0; opacity: 0; cursor: pointer; }
 small { display: block; color: var(--muted-foreground); font-size: 0.78rem; }
+
+.clock { display: flex; flex-wrap: wrap; align-items: center; gap: 0 0.5rem; padding-block: 0.25rem; }
+.clock input { margin: 0; }
 
 button { width: 100%; height: 3.25rem; font-size: 1.1rem; }

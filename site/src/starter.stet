@@ -1,4 +1,4 @@
-// The choice of pace, and the button that starts an auction.
+// The choices of pace and clock, and the button that starts an auction.
 import ./rules/pace { Pace }
 import ./saved
 import ./session
@@ -27,6 +27,18 @@ pub view Starter(label: Str) {
         </label>
       }
     </fieldset>
+    <label class="clock">
+      <input
+        type="checkbox"
+        role="switch"
+        aria-label="On the clock"
+        aria-describedby="clock-hint"
+        checked={saved.wants_clock}
+        on.change={saved.choose_clock(checked)}
+      />
+      <b>"On the clock"</b>
+      <small id="clock-hint">"Finds where you hesitate"</small>
+    </label>
     <button class="primary" on.click={session.start()}>{label}</button>
   </div>
 }

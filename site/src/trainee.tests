@@ -24,6 +24,13 @@ pub fn take_bids(pace: Str = "Saturday") -> BrowserTab {
   tab
 }
 
+pub fn take_timed_bids(pace: Str = "Saturday") -> BrowserTab {
+  tab = open_tab("/")
+  tab.click("On the clock")
+  start_at(tab, pace)
+  tab
+}
+
 pub fn start_at(tab: BrowserTab, pace: Str) {
   tab.click(pace)
   tab.click("Start the auction")
@@ -43,12 +50,26 @@ pub fn call(tab: BrowserTab, price: Str, holder: Str, ask: Str) {
   tab.click("Call it")
 }
 
+const stepping_calls: List<(Text, Text, Text)> = [
+  ("845", "Bruce", "847"), ("847", "Dev", "849"), ("851", "Anh", "853"), ("852", "Carla", "853"),
+  ("854", "Effie", "855"),
+]
+
 // Calls the first few bursts of stepping_script.
 pub fn call_cleanly(tab: BrowserTab, bursts: Size) {
-  calls = [
-    ("845", "Bruce", "847"), ("847", "Dev", "849"), ("851", "Anh", "853"), ("852", "Carla", "853"),
-  ]
-  for (price, holder, ask) in calls[..bursts] { call(tab, price, holder, ask) }
+  for (price, holder, ask) in stepping_calls[..bursts] { call(tab, price, holder, ask) }
+}
+
+// Makes the right call for a burst of stepping_script, counting from 1, this long after it's due.
+pub fn call_after(tab: BrowserTab, burst: Int, time: Duration) {
+  listen(tab)
+  wait(time)
+  (price, holder, ask) = stepping_calls[burst - 1]
+  call(tab, price, holder, ask)
+}
+
+pub fn press_keys(tab: BrowserTab, keys: Str) {
+  for key in keys.chars { tab.press("{key}") }
 }
 
 pub type Break = escape_key | house_rules | hidden_tab

@@ -1,5 +1,5 @@
 // One marked burst: what the trainee made of it, and each shout again with its ruling.
-import ../labels { SituationIcon, heard_twice, occasion, ruling_words }
+import ../labels { SituationIcon, heard_twice, occasion, ruling_words, time_words }
 import ../rules/amounts { in_figures }
 import ../rules/auction { Burst }
 import ../rules/bidding { Position }
@@ -26,6 +26,7 @@ pub view Review(mark: Mark) {
         "It's {in_figures(@truth.price)} with {@truth.holder.label}, "
         "looking for {in_figures(@truth.ask())}."
       </p>
+      if time_words(mark) is some(words) { <p class="time" class.slow={mark.is_slow()}>{words}</p> }
       if mark.was_heard_twice { <p class="unrecorded">{heard_twice}</p> }
     </div>
     <Replay burst={mark.burst}/>

@@ -2,6 +2,7 @@
 import ../rules/amounts { in_figures, read_price }
 import ../rules/bidding { Bidder }
 import ../rules/marking { Call }
+import ../rules/timing { in_seconds }
 import ../session
 
 var price_text = ""
@@ -81,6 +82,9 @@ pub view CallForm(is_open: Bool) {
       }
     </fieldset>
     <PriceField id="ask" label="Looking for" text={edit @ask_text} is_first={false}/>
+    if session.tenths_left is some(tenths) {
+      <p class="time-left" role="timer">"{in_seconds(tenths)} left"</p>
+    }
     <div class="buttons">
       <button class="primary" disabled={not is_open}>"Call it"</button>
       <button type="button" class="link" disabled={not is_open} on.click={send(none)}>

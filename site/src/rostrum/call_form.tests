@@ -1,13 +1,9 @@
 import test_tabs { BrowserTab, css }
 import ../agent { Agent }
-import ../trainee { Break, SampleAgent, interrupt, listen, take_bids }
+import ../trainee { Break, SampleAgent, interrupt, listen, press_keys, take_bids }
 import ../voices { FakeVoices, Voices }
 
 with test_tabs, Agent = SampleAgent {}, Voices = FakeVoices {}
-
-fn press_keys(tab: BrowserTab, keys: Str) {
-  for key in keys.chars { tab.press("{key}") }
-}
 
 fn expect_first_call_is_clean(tab: BrowserTab) {
   listen(tab)

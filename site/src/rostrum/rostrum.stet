@@ -1,5 +1,5 @@
 // The screen for an auction that's under way.
-import ../labels { heard_twice }
+import ../labels { heard_twice, time_words }
 import ../lawn/lawn { Lawn }
 import ../report/review { Review }
 import ../rules/amounts { in_figures }
@@ -47,8 +47,11 @@ pub view Rostrum(drill: Drill) {
       } else {
         <p class="prompt" class.clean={drill.stage is :marked} role="status">
           <span>{prompt(drill)}</span>
-          if drill.stage is :marked and drill.marks.last()?.was_heard_twice == true {
-            " "<span class="unrecorded">{heard_twice}</span>
+          if drill.stage is :marked and drill.marks.last() is some(mark) {
+            if time_words(mark) is some(words) {
+              " "<span class="time" class.slow={mark.is_slow()}>{words}</span>
+            }
+            if mark.was_heard_twice { " "<span class="unrecorded">{heard_twice}</span> }
           }
         </p>
         <CallForm is_open={drill.stage is :calling}/>
