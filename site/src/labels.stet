@@ -28,7 +28,8 @@ pub const heard_twice = "Heard twice, so it's not in your record."
 pub fn time_words(mark: Mark) -> Text? {
   timing = try mark.timing
   time = in_seconds(timing.tenths())
-  if mark.is_slow() { "It was slow, at {time}." } else { "It took {time}." }
+  words = if mark.is_slow() { "It was slow, at {time}." } else { "It took {time}." }
+  if timing.has_run_out() { "Time ran out. {words}" } else { words }
 }
 
 pub fn ruling_words(ruling: Ruling) -> Text {

@@ -2,13 +2,14 @@
 import json
 import test_tabs { BrowserTab, css, open_tab, role, wait }
 import ./agent { Agent }
+import ./rules/marking { Loss }
 import ./rules/pace { Pace }
 import ./rules/record { Outcome }
 import ./rules/records { Records }
 import ./rules/samples { stepping_script }
 import ./trainee {
-  Break, ScriptedAgent, board, call_after, interrupt, listen, shouts, start_at, take_bids,
-  take_timed_bids,
+  Break, ScriptedAgent, board, call_after, interrupt, listen, press_keys, shouts, start_at,
+  take_bids, take_timed_bids,
 }
 
 with test_tabs, Agent = ScriptedAgent { script: stepping_script() }
@@ -105,4 +106,165 @@ test "giving up is a slip at its own time, and isn't slow" {
   tab.click("I've lost it")
   expect time_taken(tab) == ["It took 7.0 s."]
   expect recorded(tab) == [Outcome { situation: :step_change, loss: :price, tenths: 70 }]
+}
+
+// Types these keys once the call is due, and then lets Saturday's time run out.
+fn run_out_on(tab: BrowserTab, keys: Str) {
+  listen(tab)
+  wait(9900ms)
+  press_keys(tab, keys)
+  wait(100ms)
+}
+
+fn has_empty_fields(tab: BrowserTab) -> Bool {
+  tab.value("I have") == ""
+    and tab.value("Looking for") == ""
+    and tab.count(css("[name=holder]:checked, .bidder[aria-pressed=true]")) == 0
+}
+
+test "when time's up the fields are marked as they stand, and only what's in them is quoted" {
+  (keys, loss, quoted) = each(
+    ("", Loss.price, ""),
+    ("84b", :price, "You called no price with Bruce, looking for $847,000."),
+    ("845", :bidder, "You called $845,000."),
+    ("845b", :step, "You called $845,000 with Bruce."),
+  )
+  tab = take_timed_bids()
+  listen(tab)
+  press_keys(tab, keys)
+  if keys == "84b" { tab.type("Looking for", "847") }
+  wait(4s)
+  tab.press("enter")
+  wait(5900ms)
+  expect marked(tab) == 0 and recorded(tab) == [] and time_left(tab) == ["0.1 s left"]
+  wait(100ms)
+  expect tab.is_visible("You lost the {loss.name} after a change of step.")
+  expect time_taken(tab) == ["Time ran out. It took 10.0 s."]
+  expect tab.texts(css(".called")).join("") == quoted
+  wait(1m)
+  expect recorded(tab) == [Outcome { situation: :step_change, loss, tenths: 100 }]
+}
+
+test "a right call that's never sent is clean and slow, and its review says that time ran out" {
+  tab = take_timed_bids()
+  press_keys(tab, "845b847")
+  run_out_on(tab, "")
+  expect tab.texts(css(".prompt span"))
+    == ["Clean call. $845,000 with Bruce.", "Time ran out. It was slow, at 10.0 s."]
+  expect recorded(tab)
+    == [Outcome { situation: :step_change, loss: none, tenths: 100, is_slow: true }]
+  for burst in 2..=5 { call_after(tab, burst, 0s) }
+  wait(2s)
+  expect tab.texts(css(".review .time")) == ["Time ran out. It was slow, at 10.0 s."]
+}
+
+test "a slip at time's up is put down as any other, and its correction isn't timed" {
+  (keys, heading, reason) = each(
+    (
+      "847d852",
+      "You lost the step after a change of step.",
+      "You went back to the old step of $5,000. It's now $2,000.",
+    ),
+    (
+      "847d",
+      "You lost the step after a rejected bid.",
+      "You hadn't typed a next bid that could be read. The step is $2,000.",
+    ),
+  )
+  tab = take_timed_bids()
+  call_after(tab, 1, 1s)
+  run_out_on(tab, keys)
+  wait(1m)
+  expect tab.texts(css("#verdict h3, #verdict h3 + p")) == [heading, reason]
+  tab.click("Carry on")
+  listen(tab)
+  expect board(tab) == ["$847,000", "Dev", "$2,000", "$849,000"]
+  call_after(tab, 3, 2s)
+  expect time_taken(tab) == ["It took 2.0 s."]
+}
+
+test "keys that come just after time's up don't dismiss the correction, and a later Enter does" {
+  tab = take_timed_bids()
+  run_out_on(tab, "845b8")
+  wait(500ms)
+  press_keys(tab, "47")
+  tab.press("enter")
+  expect tab.is_visible("You lost the step after a change of step.") and recorded(tab).size == 1
+  expect not tab.is_visible("Call it")
+  wait(1s)
+  tab.press("enter")
+  expect has_empty_fields(tab) and tab.is_focused("I have") and recorded(tab).size == 1
+  expect tab.texts(role(:alert)) == []
+}
+
+test "keys that come just after time's up don't get into the next call" {
+  tab = take_timed_bids()
+  run_out_on(tab, "845b847")
+  wait(500ms)
+  press_keys(tab, "47")
+  tab.press("enter")
+  wait(1s)
+  tab.press("enter")
+  listen(tab)
+  expect has_empty_fields(tab) and recorded(tab).map(it => it.loss) == [none]
+  press_keys(tab, "847d849")
+  tab.press("enter")
+  expect tab.is_visible("Clean call. $847,000 with Dev.")
+}
+
+test "Carry on takes no click or space until just a second after time's up" {
+  tab = take_timed_bids()
+  run_out_on(tab, "")
+  wait(990ms)
+  tab.press("space")
+  tab.click("Carry on")
+  expect tab.is_visible("Carry on")
+  wait(10ms)
+  tab.click("Carry on")
+  expect not tab.is_visible("Carry on")
+}
+
+test "no bidder can be picked, or price pasted, until just a second after time's up" {
+  tab = take_timed_bids()
+  run_out_on(tab, "845b847")
+  wait(990ms)
+  tab.paste("I have", "847")
+  tab.click(css(".prompt"))
+  press_keys(tab, "8d")
+  expect has_empty_fields(tab) and tab.is_disabled("Dev") and tab.is_disabled("Dev, on the lawn")
+  wait(10ms)
+  press_keys(tab, "8d")
+  expect tab.value("I have") == "8" and tab.is_checked("Dev")
+}
+
+test "leaving marks nothing, and nothing of the clock is carried into the next auction" {
+  (time, calls) = each((9s, 0), (10s, 1))
+  tab = take_timed_bids()
+  listen(tab)
+  wait(time)
+  tab.click("Leave")
+  start_at(tab, "Saturday")
+  press_keys(tab, "845")
+  listen(tab)
+  wait(9900ms)
+  expect marked(tab) == 0 and recorded(tab).size == calls and tab.value("I have") == "845"
+  wait(100ms)
+  expect marked(tab) == 1 and recorded(tab).size == calls + 1
+}
+
+test "each pace has its own times, whatever another tab chooses once the auction has started" {
+  (pace, slow_from, limit) = each((Pace.learner, 10, 20), (:saturday, 5, 10), (:hot, 4, 8))
+  (tab, other) = (take_timed_bids(pace: pace.label), open_tab("/"))
+  other.click("On the clock")
+  other.click(if pace == :hot { "Learner" } else { "Hot market" })
+  call_after(tab, 1, slow_from * 1s - 100ms)
+  expect time_taken(tab) == ["It took {slow_from - 1}.9 s."]
+  call_after(tab, 2, slow_from * 1s)
+  expect time_taken(tab) == ["It was slow, at {slow_from}.0 s."]
+  listen(tab)
+  wait(limit * 1s - 10ms)
+  expect marked(tab) == 2
+  wait(10ms)
+  expect time_taken(tab) == ["Time ran out. It took {limit}.0 s."]
+  expect recorded(tab, pace: pace).map(it => it.is_slow) == [false, true, false]
 }

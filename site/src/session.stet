@@ -13,6 +13,7 @@ import ./voices { Voices, pitch_of }
 
 const lead_in = 1s
 const clean_call_time = 1400ms
+const settling_time = 1s
 const time_per_letter = 20ms
 
 pub var current: Drill? = none
@@ -34,6 +35,7 @@ pub fn start() {
 
 pub fn leave() {
   hush()
+  settle.stop()
   @is_paused = false
   @current = none
 }
@@ -70,6 +72,18 @@ pub fn call(attempt: Call?) {
   if edit @current is some(drill) and drill.call(attempt, Clock.monotonic()) is some(outcome) {
     record_book.note(drill.pace, outcome)
   }
+
+  if @current?.marks.last()?.timing?.has_run_out() == true { settle() }
+}
+
+// The trainee may still be typing when time runs out, so their keys and clicks are ignored for a
+// moment.
+pub live is_settling = settle.running
+
+action settle() {
+  restart if running
+
+  await sleep(settling_time)
 }
 
 // The briefing, a call and a correction each wait for the trainee, and the rest runs by itself.

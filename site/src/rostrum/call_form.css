@@ -6,6 +6,7 @@ form {
   gap: 0.5rem 1.25rem;
   max-width: none;
 }
+form[hidden] { display: none; }
 
 fieldset { display: block; min-width: 0; margin: 0; padding: 0; border: 0; }
 legend, .price > span { margin: 0; padding: 0; font-size: 0.9rem; font-weight: 600; line-height: 1.5rem; }

@@ -61,14 +61,22 @@ fn submit() {
   send(Call { price, holder: bidder, ask })
 }
 
+task call_when_time_is_up {
+  run while session.tenths_left == 0
+
+  send(Call { price: read_price(@price_text), holder: @holder, ask: read_price(@ask_text) })
+}
+
 fn send(attempt: Call?) {
   session.call(attempt)
   clear()
   if session.current?.has_just_slipped() == false { Window.focus("price") }
 }
 
+// At a stop this is hidden, and not removed. If time's up removed a field that was being typed in,
+// Stet would warn the trainee that their text may not have been saved.
 pub view CallForm(is_open: Bool) {
-  <form aria-label="Your call" on.submit={submit()}>
+  <form aria-label="Your call" hidden={not session.is_running} on.submit={submit()}>
     <PriceField id="price" label="I have" text={edit @price_text} is_first={true}/>
     <fieldset>
       <legend>"With"</legend>
@@ -102,6 +110,7 @@ view Paddle(bidder: Bidder) {
       id="holder-{bidder.name}"
       aria-label={bidder.label}
       checked={@holder == bidder}
+      disabled={session.is_settling}
       on.change={@holder = bidder}
       on.click={if event.click_count > 0 { pick(bidder) }}
     />
@@ -122,7 +131,8 @@ view PriceField(id: HtmlName, label: Str, edit text: Text, is_first: Bool) {
       aria-invalid={@has_tried and @price is none}
       inputmode="decimal"
       autocomplete="off"
-      autofocus={is_first}
+      autofocus={is_first and session.is_running}
+      readonly={session.is_settling}
       value={edit @text}
     />
     <small id="{id}-reading" class.danger={@has_tried and @price is none}>

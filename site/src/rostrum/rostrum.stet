@@ -32,7 +32,7 @@ pub view Rostrum(drill: Drill) {
       faded={drill.heard().size - drill.in_the_air().size}
       shows_rulings={drill.pace == :learner}
       picked={call_form.holder}
-      can_pick={session.is_running}
+      can_pick={session.is_running and not session.is_settling}
       on.pick={call_form.pick(value)}
     />
     <Progress drill={drill}/>
@@ -54,8 +54,8 @@ pub view Rostrum(drill: Drill) {
             if mark.was_heard_twice { " "<span class="unrecorded">{heard_twice}</span> }
           }
         </p>
-        <CallForm is_open={drill.stage is :calling}/>
       }
+      <CallForm is_open={drill.stage is :calling}/>
     </div>
   </div>
 }
@@ -106,13 +106,15 @@ view Paused(is_in_burst: Bool, is_hearing_again: Bool) {
 view Correction(mark: Mark) {
   <section class="notice correction" aria-label="Correction">
     <div><Review mark={mark}/></div>
-    // This takes the focus as it appears, so an Enter that's still held mustn't press it.
+    // This takes the focus as it appears, so an Enter that's still held mustn't press it. Nor
+    // must a space that goes down as time runs out, and comes up later.
     <button
       class="primary"
       aria-describedby="verdict"
       autofocus
-      on.click={session.carry_on()}
+      on.click={if not session.is_settling { session.carry_on() }}
       on.keydown.enter={if event.repeat { event.prevent_default() }}
+      on.keydown.space={if session.is_settling { event.prevent_default() }}
     >
       "Carry on"
     </button>
