@@ -106,6 +106,8 @@ test "giving up is a slip at its own time, and isn't slow" {
   tab.click("I've lost it")
   expect time_taken(tab) == ["It took 7.0 s."]
   expect recorded(tab) == [Outcome { situation: :step_change, loss: :price, tenths: 70 }]
+  tab.click("Leave")
+  expect tab.count(css(".rate")) == 1 and tab.count(css(".times")) == 0
 }
 
 // Types these keys once the call is due, and then lets Saturday's time run out.

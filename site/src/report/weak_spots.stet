@@ -7,6 +7,7 @@ import ../rules/marking { Loss }
 import ../rules/mix { burst_count, mix_for }
 import ../rules/pace { Pace }
 import ../rules/record { Record, calls_kept }
+import ../rules/timing { in_seconds }
 import ../saved
 
 table description(situation: Situation) -> Str {
@@ -33,12 +34,16 @@ action clear_record(pace: Pace) {
 pub view WeakSpots() {
   live record = record_book.at(saved.pace)
   live mix = mix_for(@record)
+  live slowest = @record.slowest()
 
   <section class="weak-spots" aria-label="Where you slip">
     <header>
       <div>
         <h2>"Where you slip at the {saved.pace.label} pace"</h2>
-        <p class="finding">{finding(@record)}</p>
+        <p class="finding">{finding(@record, @mix)}</p>
+        if not @slowest.is_empty() {
+          <p class="finding">"You hesitate most often {occasions(@slowest)}."</p>
+        }
       </div>
       if not @record.outcomes.is_empty() {
         <button class="ghost small" on.click={clear_record(saved.pace)}>"Clear my record"</button>
@@ -52,19 +57,24 @@ pub view WeakSpots() {
   </section>
 }
 
-fn finding(record: Record) -> Text {
+fn finding(record: Record, mix: [Situation]) -> Text {
   if record.outcomes.is_empty() {
     return "Call an auction to find out. The next one is built around the moments that trip you."
   }
 
   weakest = record.weakest()
   if weakest.is_empty() {
+    is_even =
+      Situation.all.all(kind => mix.count(it => it == kind) * Situation.all.size == mix.size)
+    if not is_even { return "No slips in your latest calls." }
     return "No slips in your latest calls, so the next auction is an even mix."
   }
 
   if weakest.size == Situation.all.size { return "You slip as often at one moment as at another." }
-  "You slip most often {listed(weakest.map(it => Text(occasion(it))))}."
+  "You slip most often {occasions(weakest)}."
 }
+
+fn occasions(situations: [Situation]) -> Text { listed(situations.map(it => Text(occasion(it)))) }
 
 view Card(record: Record, situation: Situation, bursts: Int) {
   live tally = record.tally(situation)
@@ -81,10 +91,13 @@ view Card(record: Record, situation: Situation, bursts: Int) {
       </p>
       <div class="calls" role="img" aria-label="Your last {calls_kept} calls at most, oldest first">
         for i, call in record.calls_in(situation) key i {
-          <i class.slip={call.loss is not none}></i>
+          <i class.slip={call.loss is not none} class.slow={call.is_slow}></i>
         }
       </div>
       <p class="losses">{losses(record, situation)}</p>
+      if record.typical_time(situation) is some(tenths) {
+        <p class="times">"{@tally.slow} slow, typical time "<b>{in_seconds(tenths)}</b></p>
+      }
     }
     <p class="share">"Next auction: "<b>"{bursts} of {burst_count} bursts"</b></p>
   </li>

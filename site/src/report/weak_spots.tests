@@ -1,8 +1,13 @@
 import json
-import test_tabs { css, open_tab }
+import test_tabs { css, open_blank_tab, open_tab, wait }
 import ../agent { Agent }
 import ../rules/record { Outcome }
-import ../trainee { SampleAgent, call, call_with_two_slips, take_bids }
+import ../rules/records { Records }
+import ../rules/samples { stepping_script }
+import ../trainee {
+  SampleAgent, ScriptedAgent, call, call_after, call_with_two_slips, rates, start_at, take_bids,
+  take_timed_bids,
+}
 
 with test_tabs, Agent = SampleAgent {}
 
@@ -105,4 +110,92 @@ test "a record that can't be read doesn't stop an auction" {
   tab.click("Take bids")
   call(tab, "880", "Carla", "890")
   expect tab.is_visible("Clean call. $880,000 with Carla.")
+}
+
+test "a hesitation is found and drilled, and outlasts a reload"
+    with Agent = ScriptedAgent { script: stepping_script() } {
+  tab = take_timed_bids()
+  for i, time in [4990ms, 5s, 2s, 3s, 1s] { call_after(tab, i + 1, time) }
+  wait(2s)
+  expect tab.is_visible("The next auction leans on rejected bids.")
+  if each(false, true) { tab.reload() }
+  expect tab.texts(css(".rate b")) == ["0%", "0%", "0%"]
+  expect tab.texts(css(".times"))
+    == ["0 slow, typical time 4.9 s", "1 slow, typical time 5.0 s", "0 slow, typical time 2.0 s"]
+  expect tab.count(css(".calls .slow")) == 1 and tab.count(css(".situation-rejection .slow")) == 1
+  expect tab.texts(css(".finding"))
+    == ["No slips in your latest calls.", "You hesitate most often after a rejected bid."]
+  expect trainee.shares(tab) == [2, 6, 2, 2] and not tab.screen().contains("even mix")
+}
+
+// Four timed calls of each kind, with this many slips and this many that were slow.
+fn timed_records(counts: [(Int, Int)]) -> Text {
+  var record = Record {}
+  for i, (slips, slow) in counts {
+    for nth in 0..4 {
+      loss: Loss? = if nth < slips { :price } else { none }
+      is_slow = nth >= 4 - slow
+      tenths = if is_slow { 60 } else { 20 }
+      record.note(Outcome { situation: Situation.all[i], loss, tenths, is_slow })
+    }
+  }
+
+  json.encode(Records { learner: Record {}, saturday: record, hot: Record {} })
+}
+
+test "the cards go by slips and the plan by trouble, whether the clock is on or off" {
+  tab = open_tab("/")
+  tab.store(:local, "records", timed_records([(1, 0), (0, 3), (1, 3), (0, 0)]))
+  tab.click("Saturday")
+  for is_on in [true, false] {
+    tab.click("On the clock")
+    expect tab.is_checked("On the clock") == is_on
+    expect tab.texts(css(".rate b")) == ["25%", "0%", "25%", "0%"]
+    expect trainee.shares(tab) == [3, 3, 4, 2]
+    expect tab.texts(css(".finding")) == [
+      "You slip most often after a change of step and after crossing a hundred thousand.",
+      "You hesitate most often after a rejected bid and after crossing a hundred thousand.",
+    ]
+  }
+
+  tab.click("Start the auction")
+  asked = Agent.list_auction.calls[0].args.mix
+  expect Situation.all.map(situation => asked.count(it => it == situation)) == [3, 3, 4, 2]
+}
+
+test "hesitating as often everywhere names every kind, and earns an even mix" {
+  tab = open_tab("/")
+  tab.store(:local, "records", timed_records([(0, 1); 4]))
+  tab.click("Saturday")
+  expect trainee.shares(tab) == [3, 3, 3, 3]
+  expect tab.texts(css(".finding")) == [
+    "No slips in your latest calls, so the next auction is an even mix.",
+    "You hesitate most often after a change of step, after a rejected bid, after crossing a hundred thousand and in plain bidding.",
+  ]
+}
+
+// This is as the page saved it before it had a clock.
+const untimed_records = `{"learner":{"outcomes":[]},"saturday":{"outcomes":[{"situation":"rejection","loss":"price"},{"situation":"rejection"},{"situation":"rejection","loss":"bidder"},{"situation":"rejection"}]},"hot":{"outcomes":[]}}`
+
+test "a record from before the clock opens untimed, and takes calls of both kinds"
+    with Agent = ScriptedAgent { script: stepping_script() } {
+  tab = open_blank_tab()
+  tab.store(:local, "records", untimed_records)
+  tab.visit("/")
+  tab.click("Saturday")
+  expect rates(tab) == ["Rejected bid: 50% 2 slips in 4 calls"]
+  expect not tab.is_checked("On the clock") and tab.texts(css(".times")) == []
+
+  start_at(tab, "Saturday")
+  for burst in 1..=2 { call_after(tab, burst, 1m) }
+  tab.click("Leave")
+  expect rates(tab)[1] == "Rejected bid: 40% 2 slips in 5 calls" and tab.texts(css(".times")) == []
+
+  tab.click("On the clock")
+  start_at(tab, "Saturday")
+  call_after(tab, 1, 2s)
+  call_after(tab, 2, 7s)
+  tab.click("Leave")
+  expect rates(tab)[1] == "Rejected bid: 33% 2 slips in 6 calls"
+  expect tab.texts(css(".times")) == ["0 slow, typical time 2.0 s", "1 slow, typical time 7.0 s"]
 }

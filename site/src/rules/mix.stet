@@ -7,7 +7,7 @@ pub const burst_count = 12
 // Every situation keeps coming up, or the record could never show that it had got worse.
 const least_of_each = 2
 
-spec fn rate(record: Record, situation: Situation) -> Int { record.tally(situation).percent() }
+spec fn rate(record: Record, situation: Situation) -> Int { record.tally(situation).trouble() }
 spec fn bursts(mix: [Situation], situation: Situation) -> Int { mix.count(it => it == situation) }
 
 // The situation of each burst, in no particular order.
@@ -15,10 +15,10 @@ pub fn mix_for(record: Record) -> List<Situation> {
   claim result.size == 12
   claim every situation: Situation { result.count(it => it == situation) >= 2 }
 
-  // Slipping more often in a situation never earns less practice in it.
+  // Having more trouble in a situation never earns less practice in it.
   claim every worse: Situation {
     every better: Situation {
-      if record.tally(worse).percent() > record.tally(better).percent() {
+      if record.tally(worse).trouble() > record.tally(better).trouble() {
         result.count(it => it == worse) >= result.count(it => it == better)
       }
     }
@@ -34,10 +34,10 @@ pub fn mix_for(record: Record) -> List<Situation> {
   }
 
   rates: [Percent; 4] = [
-    record.tally(:step_change).percent(),
-    record.tally(:rejection).percent(),
-    record.tally(:crossing).percent(),
-    record.tally(:plain).percent(),
+    record.tally(:step_change).trouble(),
+    record.tally(:rejection).trouble(),
+    record.tally(:crossing).trouble(),
+    record.tally(:plain).trouble(),
   ]
   shares = share_out(rates)
   mix = List.filled(shares[0], Situation.step_change)
@@ -46,13 +46,13 @@ pub fn mix_for(record: Record) -> List<Situation> {
     + List.filled(shares[3], Situation.plain)
 
   // The rates and the shares are both in the order in which the situations are declared.
-  prove every situation: Situation { rates[Int(situation)] == record.tally(situation).percent() }
+  prove every situation: Situation { rates[Int(situation)] == record.tally(situation).trouble() }
   prove every situation: Situation { shares[Int(situation)] == mix.count(it => it == situation) }
   mix
 }
 
-// A weak spot isn't passed over. The worst gets more bursts than any other where the trainee slips
-// well under half as often. If it's the only one, it gets half the auction.
+// A weak spot isn't passed over. The worst gets more bursts than any other where the trainee has
+// well under half the trouble. If it's the only one, it gets half the auction.
 pub proof fn worst_spot_is_drilled(record: Record, worst: Situation, other: Situation) {
   require every situation: Situation { rate(record, situation) <= rate(record, worst) }
 
@@ -114,9 +114,9 @@ proof fn counts_add_up(mix: [Situation]) {
 
 type Percent = Int where 0 <= it <= 100
 
-// Deals the spare bursts one at a time, each to the situation that has the highest rate of slips
+// Deals the spare bursts one at a time, each to the situation that has the highest rate of trouble
 // for the spares that it would then hold. Adding one to each rate gives an even mix to a trainee
-// who has no slips.
+// who has no trouble.
 fn share_out(rates: [Percent; 4]) -> [Int; 4] {
   claim result[0] + result[1] + result[2] + result[3] == 12
   claim every i in 0..4 { result[i] >= 2 }

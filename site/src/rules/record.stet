@@ -17,7 +17,7 @@ pub data Outcome {
 
 pub Outcome is Json
 
-pub data Tally { calls: Size, slips: Size } where slips <= calls
+pub data Tally { calls: Size, slips: Size, slow: Size = 0 } where slips + slow <= calls
 
 // Rounded to the nearest whole number, with a half going up.
 pub fn Tally.percent(self) -> Int {
@@ -33,7 +33,36 @@ pub fn Tally.percent(self) -> Int {
     if @slips == 0 { result == 0 } else { result >= 5 }
   }
 
-  if @calls == 0 { 0 } else { (200 * @slips + @calls) / (2 * @calls) }
+  nearest_percent(@slips, @calls)
+}
+
+pub fn Tally.slow_percent(self) -> Int {
+  claim if @calls == 0 {
+    result == 0
+  } else {
+    -@calls < 2 * (result * @calls - 100 * @slow) <= @calls
+  }
+
+  nearest_percent(@slow, @calls)
+}
+
+// The slips and half the slow calls, as a percentage of the calls.
+pub fn Tally.trouble(self) -> Int {
+  claim 0 <= result <= 100
+  claim if @calls == 0 {
+    result == 0
+  } else {
+    -@calls < 2 * (result * @calls - 100 * @slips - 50 * @slow) <= @calls
+  }
+
+  // Someone who's never slow is drilled on their slips alone, and slow calls never hide a slip.
+  claim if @slow == 0 { result == @percent() } else { result >= @percent() }
+
+  nearest_percent(2 * @slips + @slow, 2 * @calls)
+}
+
+fn nearest_percent(part: Int, whole: Int) -> Int {
+  if whole == 0 { 0 } else { (200 * part + whole) / (2 * whole) }
 }
 
 pub data Record { outcomes: List<Outcome> = [] }
@@ -49,9 +78,20 @@ pub fn Record.calls_in(self, situation: Situation) -> List<Outcome> {
 pub fn Record.tally(self, situation: Situation) -> Tally {
   claim result.calls == @outcomes.count(it => it.situation == situation)
   claim result.slips == @outcomes.count(it => it.situation == situation and it.loss is not none)
+  claim result.slow == @outcomes.count(it => it.situation == situation and it.is_slow)
 
   calls = @calls_in(situation)
-  Tally { calls: calls.size, slips: calls.count(call => call.loss is not none) }
+  Tally {
+    calls: calls.size,
+    slips: calls.count(call => call.loss is not none),
+    slow: calls.count(call => call.is_slow),
+  }
+}
+
+// The middle time of a situation's clean timed calls, or the longer of the two middle ones.
+pub fn Record.typical_time(self, situation: Situation) -> Tenths? {
+  times = @calls_in(situation).filter(call => call.loss is none).filter_map(call => call.tenths)
+  times.sorted().get(times.size / 2)
 }
 
 pub fn Record.losses(self, situation: Situation, loss: Loss) -> Int {
@@ -95,6 +135,19 @@ pub fn Record.weakest(self) -> List<Situation> {
 
   worst = Situation.all.map(situation => @tally(situation).percent()).max() else 0
   Situation.all.filter(situation => worst > 0 and @tally(situation).percent() == worst)
+}
+
+// The situations that tie for the highest rate of slow calls. There are none until there's one.
+pub fn Record.slowest(self) -> List<Situation> {
+  claim every situation: Situation {
+    spec rate = @tally(situation).slow_percent()
+    result.has(situation)
+      == (@tally(situation).slow > 0
+        and every other: Situation { @tally(other).slow_percent() <= rate })
+  }
+
+  worst = Situation.all.map(situation => @tally(situation).slow_percent()).max() else 0
+  Situation.all.filter(it => @tally(it).slow > 0 and @tally(it).slow_percent() == worst)
 }
 
 // Removing a situation's oldest call takes the first off its calls, and leaves the others' alone.

@@ -49,3 +49,39 @@ test "the record is the last twenty calls in each situation" (some_outcomes: Lis
     expect record.calls_in(situation) == all[max(0, all.size - 20)..]
   }
 }
+
+test "trouble is the slips and half the slow calls, with a half rounded up" {
+  troubles = [(1, 0), (0, 3), (1, 3), (0, 0)].map(
+    ((slips, slow)) => Tally { calls: 4, slips, slow }.trouble()
+  )
+  expect troubles == [25, 38, 63, 0]
+}
+
+test "the typical time is the upper middle one, of just that situation's clean timed calls" {
+  var record = Record {}
+  note_many(edit record, :plain, none, 3)
+  record.note(Outcome { situation: :plain, loss: :step, tenths: 100 })
+  record.note(Outcome { situation: :crossing, loss: none, tenths: 1 })
+  expect record.typical_time(:plain) is none
+  for (tenths, typical) in [(40, 40), (0, 40), (25, 25), (31, 31), (9, 25)] {
+    record.note(Outcome { situation: :plain, loss: none, tenths })
+    expect record.typical_time(:plain) == typical
+  }
+
+  note_many(edit record, :plain, none, 19)
+  expect record.typical_time(:plain) == 9
+}
+
+// 1 in 8 is 12.5%, 2 in 15 is 13.3% and 2 in 17 is 11.8%.
+test "the slowest situations go by the rounded share of all their calls" {
+  var record = Record {}
+  note_many(edit record, :step_change, none, 7)
+  note_many(edit record, :rejection, :price, 15)
+  note_many(edit record, :plain, none, 13)
+  expect record.slowest() == []
+  for situation in [Situation.step_change, :rejection, :rejection, :plain, :plain] {
+    record.note(Outcome { situation, loss: none, tenths: 60, is_slow: true })
+  }
+
+  expect record.slowest() == [:step_change, :plain]
+}
