@@ -6,3 +6,4 @@ p, dl, dd { margin: 0; font-size: 0.95rem; }
 dl { display: grid; grid-template-columns: none; gap: 0.2rem; }
 dl div { display: grid; grid-template-columns: minmax(0, 1fr) minmax(0, 2.3fr); gap: 0.75rem; }
 dt { color: var(--foreground); font-size: inherit; font-weight: 600; }
+.limits { margin-top: 0.4rem; }

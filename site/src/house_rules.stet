@@ -1,5 +1,7 @@
-// The rules that the crowd's shouts are judged by, and how to make a call.
+// The rules that the crowd's shouts are judged by, how to make a call, and how it's timed.
 import widgets/dialog
+import ./rules/pace { Pace }
+import ./rules/timing { in_seconds, limit, slow_from }
 
 pub view HouseRules(on.close) {
   <dialog.Dialog aria-label="House rules" class="house-rules" on.close={on.close()}>
@@ -29,6 +31,21 @@ pub view HouseRules(on.close) {
       <kbd>"845"</kbd>" "<kbd>"C"</kbd>" "<kbd>"850"</kbd>" "<kbd>"Enter"</kbd>
       ". Type 842.5 for $842,500, and 1005 for $1,005,000. "<kbd>"Esc"</kbd>" pauses."
     </p>
+    <h3>"Calling on the clock"</h3>
+    <p>
+      "Your time runs from when “Call it” becomes available, so typing during the shouts is free. "
+      "A slow call is still clean, but counts as half a slip in planning your next auction. "
+      "When time's up, the fields are marked as they stand, and anything blank or unreadable is wrong. "
+      "A break stops the clock, and the burst starts again with a fresh one."
+    </p>
+    <dl class="limits">
+      for pace in Pace.all {
+        <div>
+          <dt>{pace.label}</dt>
+          <dd>"Slow from {in_seconds(slow_from(pace))}. Time's up at {in_seconds(limit(pace))}."</dd>
+        </div>
+      }
+    </dl>
     <footer><button class="primary" on.click={on.close()}>"Got it"</button></footer>
   </dialog.Dialog>
 }

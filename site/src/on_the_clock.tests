@@ -43,6 +43,7 @@ test "each call's time is in its verdict, its review and the record" {
     expect time_taken(tab) == [words]
   }
 
+  expect tab.texts(css(".score")) == ["All 5 of your calls were clean. 1 call was slow."]
   expect recorded(tab).filter_map(it => it.tenths) == [49, 50, 20, 30, 10]
   expect recorded(tab).map(it => it.is_slow) == [false, true, false, false, false]
   expect tab.is_checked("On the clock")
@@ -269,4 +270,30 @@ test "each pace has its own times, whatever another tab chooses once the auction
   wait(10ms)
   expect time_taken(tab) == ["Time ran out. It took {limit}.0 s."]
   expect recorded(tab, pace: pace).map(it => it.is_slow) == [false, true, false]
+}
+
+test "the dots, the score and the chart set slow calls apart from quick ones and from slips" {
+  tab = take_timed_bids()
+  for i, time in [6s, 1s, 9s, 1s] { call_after(tab, i + 1, time) }
+  run_out_on(tab, "")
+  expect tab.attribute(css(".progress"), "aria-label") == "5 of 5 called, 1 slip, 2 slow"
+  expect tab.count(css(".progress .slow + :not(.slow) + .slow + :not(.slow) + .slip:not(.slow)"))
+    == 1
+  wait(1s)
+  tab.click("Carry on")
+  expect tab.texts(css(".score"))
+    == ["You called 4 of 5 bursts cleanly. You lost the price once. 2 calls were slow."]
+  expect tab.texts(role(:tab))
+    == ["1 clean but slow", "2 clean", "3 clean but slow", "4 clean", "5 slip"]
+  expect time_taken(tab) == ["Time ran out. It took 10.0 s."]
+}
+
+test "the house rules give each pace's times" {
+  tab = open_tab("/")
+  tab.click("House rules")
+  expect tab.texts(css(".limits :is(dt, dd)")).chunks(2).map(row => row.join(": ")) == [
+    "Learner: Slow from 10.0 s. Time's up at 20.0 s.",
+    "Saturday: Slow from 5.0 s. Time's up at 10.0 s.",
+    "Hot market: Slow from 4.0 s. Time's up at 8.0 s.",
+  ]
 }

@@ -24,7 +24,12 @@ pub view Sold(drill: Drill) {
         <h2 tabindex="-1" autofocus>
           "Sold to {@close.holder.label} for {in_figures(@close.price)}."
         </h2>
-        <p class="score">{score(drill)}</p>
+        <p class="score">
+          {score(drill)}
+          if drill.slow_calls() > 0 {
+            " {drill.slow_calls().with_noun("call was", "calls were")} slow."
+          }
+        </p>
         <p class="outlook">{outlook(record_book.at(saved.pace))}</p>
       </div>
       <Starter label="Call the next auction"/>

@@ -22,6 +22,7 @@ h2 { margin: 0; font-size: 1.45rem; }
 .bursts { display: flex; gap: 0; margin: 0 0 0 var(--axis); }
 .bursts :global([role="tab"]) { flex: 1 1 0; justify-content: center; min-width: 0; height: auto; margin: 0; padding: 0.5rem 0; }
 .burst { display: flex; align-items: center; gap: 0 0.2rem; color: var(--clean); font-weight: 700; }
+.burst.slow { color: var(--slow); }
 .burst.slip { color: var(--slip); }
 
 .opened { display: grid; align-content: center; min-height: 9.5rem; margin: 0; padding: 1rem 0 0; }

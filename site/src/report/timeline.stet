@@ -31,11 +31,12 @@ pub view Timeline(drill: Drill) {
     >
       view label(i) {
         is_slip = drill.marks[i].is_slip()
-        <span class="burst" class.slip={is_slip}>
-          <Icon name={if is_slip { icons.x } else { icons.check }}/>
+        is_slow = drill.marks[i].is_slow()
+        <span class="burst" class.slip={is_slip} class.slow={is_slow}>
+          <Icon name={if is_slip { icons.x } else if is_slow { icons.hourglass } else { icons.check }}/>
           "{i + 1}"
           <span class="sr-only">
-            if is_slip { " slip" } else { " clean" }
+            if is_slip { " slip" } else if is_slow { " clean but slow" } else { " clean" }
           </span>
         </span>
       }

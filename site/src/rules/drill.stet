@@ -322,6 +322,8 @@ pub fn Drill.clean_calls(self) -> Int {
   @marks.size - @slips()
 }
 
+pub fn Drill.slow_calls(self) -> Int { @marks.count(Mark.is_slow) }
+
 // No call is put down to a moment that hasn't yet come up in its auction.
 pub proof fn moment_has_come_up(drill: Drill, called: Size) {
   require called < drill.marks.size

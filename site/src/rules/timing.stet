@@ -6,13 +6,13 @@ pub type Tenths = Int where it >= 0
 
 pub const tenth = 100ms
 
-table slow_from(pace: Pace) -> Tenths {
+pub table slow_from(pace: Pace) -> Tenths {
   :learner  => 100
   :saturday => 50
   :hot      => 40
 }
 
-table limit(pace: Pace) -> Tenths {
+pub table limit(pace: Pace) -> Tenths {
   :learner  => 200
   :saturday => 100
   :hot      => 80
