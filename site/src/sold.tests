@@ -31,11 +31,11 @@ test "the chart rises at each accepted bid, and marks the moments and the slips"
   expect tab.attribute(css(".staircase"), "d")
     == "M0 70.0 H6.3 V65.0 H18.8 V60.0 H43.8 V57.5 H56.3 V54.0 H81.3 V51.5 H93.8 V49.0 H100"
   expect tab.attribute(css(".marker:has(.situation-step_change)"), "style")
-    == "left: 31.25%; top: 60%;"
+    == "--burst: 1; --x: 31.25%; top: 60%;"
   expect tab.attribute(css(".marker:has(.situation-rejection)"), "style")
-    == "left: 68.75%; top: 54%;"
+    == "--burst: 2; --x: 68.75%; top: 54%;"
   expect tab.attribute(css(".marker:has(.situation-crossing)"), "style")
-    == "left: 93.75%; top: 49%;"
+    == "--burst: 3; --x: 93.75%; top: 49%;"
   expect tab.count(css(".band.slip")) == 2
     and tab.count(css(".band:first-child + .slip + .slip")) == 1
 }

@@ -4,7 +4,7 @@ import ../rules/auction { Auction, Situation, hundred_thousand, next_hundred }
 
 pub data Point { x: F64, y: F64 }
 pub data Rule { price: Int, y: F64 }
-pub data Marker { at: Point, situation: Situation }
+pub data Marker { at: Point, burst: Int, situation: Situation }
 pub data Plot { rules: List<Rule>, corners: List<Point>, markers: List<Marker> }
 
 pub fn plot(auction: Auction) -> Plot {
@@ -22,7 +22,7 @@ pub fn plot(auction: Auction) -> Plot {
       x = 100.0 * (F64(i) + (F64(j) + 0.5) / F64(burst.lines.size)) / F64(auction.bursts.size)
       at = Point { x, y: depth(line.after().price, low, high) }
       if line.is_accepted() { drawn.corners.push(at) }
-      if line.moment() is some(situation) { drawn.markers.push(Marker { at, situation }) }
+      if line.moment() is some(situation) { drawn.markers.push(Marker { at, burst: i, situation }) }
     }
   }
 

@@ -17,10 +17,24 @@ h2 { margin: 0; font-size: 1.45rem; }
 .rule span { position: absolute; right: calc(100% + 0.5rem); color: var(--muted-foreground); font-size: 0.75rem; translate: 0 -50%; }
 
 .staircase { fill: none; stroke: var(--primary-text); stroke-width: 2.5; stroke-linejoin: round; vector-effect: non-scaling-stroke; }
-.marker { position: absolute; display: grid; border-radius: 50%; background: var(--card); transform: translate(-50%, -50%); }
+
+/* A marker keeps within its own burst's band, and shrinks to fit it, so it can't cover the next. */
+.marker {
+  --band: calc(100% / var(--bursts));
+  --size: min(1.9rem, var(--band) - 2px);
+  --inset: calc(var(--size) / 2 + 1px);
+  position: absolute;
+  left: clamp(var(--band) * var(--burst) + var(--inset), var(--x), var(--band) * (var(--burst) + 1) - var(--inset));
+  width: var(--size);
+  aspect-ratio: 1;
+  border-radius: 50%;
+  background: var(--card);
+  transform: translate(-50%, -50%);
+}
+.marker :global(.situation-icon) { position: absolute; inset: 0; width: auto; height: auto; }
 
 .bursts { display: flex; gap: 0; margin: 0 0 0 var(--axis); }
-.bursts :global([role="tab"]) { flex: 1 1 0; justify-content: center; min-width: 0; height: auto; margin: 0; padding: 0.5rem 0; }
+.bursts :global([role="tab"]) { flex: 1 1 0; justify-content: center; min-width: 0; height: auto; margin: 0; padding: 1rem 0 0.5rem; }
 .burst { display: flex; align-items: center; gap: 0 0.2rem; color: var(--clean); font-weight: 700; }
 .burst.slow { color: var(--slow); }
 .burst.slip { color: var(--slip); }
@@ -31,6 +45,7 @@ h2 { margin: 0; font-size: 1.45rem; }
   .timeline { --axis: 2.4rem; padding: 1rem 0.75rem; }
   .chart { height: 12rem; }
   .rule span { right: calc(100% + 0.25rem); }
-  .marker { transform: translate(-50%, -50%) scale(0.75); }
+  .marker { --size: min(1.4rem, var(--band) - 2px); }
+  .marker :global(svg) { width: 0.8rem; height: 0.8rem; }
   .burst { flex-direction: column; }
 }

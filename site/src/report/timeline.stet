@@ -33,7 +33,9 @@ pub view Timeline(drill: Drill) {
         is_slip = drill.marks[i].is_slip()
         is_slow = drill.marks[i].is_slow()
         <span class="burst" class.slip={is_slip} class.slow={is_slow}>
-          <Icon name={if is_slip { icons.x } else if is_slow { icons.hourglass } else { icons.check }}/>
+          <Icon
+            name={if is_slip { icons.x } else if is_slow { icons.hourglass } else { icons.check }}
+          />
           "{i + 1}"
           <span class="sr-only">
             if is_slip { " slip" } else if is_slow { " clean but slow" } else { " clean" }
@@ -51,6 +53,7 @@ view Chart(drill: Drill, selected: Int) {
 
   <div
     class="chart"
+    style.--bursts="{drill.auction.bursts.size}"
     role="img"
     aria-label="The price rose from {@from} to {in_figures(drill.auction.close().price)}."
   >
@@ -64,7 +67,12 @@ view Chart(drill: Drill, selected: Int) {
       <path class="staircase" d={@drawn.staircase()}/>
     </svg>
     for i, marker in @drawn.markers key i {
-      <div class="marker" style.left="{marker.at.x}%" style.top="{marker.at.y}%">
+      <div
+        class="marker"
+        style.--burst="{marker.burst}"
+        style.--x="{marker.at.x}%"
+        style.top="{marker.at.y}%"
+      >
         <SituationIcon situation={marker.situation}/>
       </div>
     }
