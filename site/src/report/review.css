@@ -3,7 +3,7 @@
 h3 { display: flex; align-items: center; gap: 0.5rem; margin: 0 0 0.3rem; font-size: 1.25rem; line-height: 1.2; }
 p { margin: 0.15rem 0; font-size: 0.95rem; line-height: 1.35; }
 .called, .time, .unrecorded { color: var(--muted-foreground); }
-.time.slow { color: var(--slow); font-weight: 700; }
+.time.late { color: var(--slow); font-weight: 700; }
 .truth { color: var(--clean); font-weight: 700; }
 del { color: var(--slip); }
 
