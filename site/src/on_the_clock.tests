@@ -297,3 +297,38 @@ test "the house rules give each pace's times" {
     "Hot market: Slow from 4.0 s. Time's up at 8.0 s.",
   ]
 }
+
+test "a space that goes down just after time's up doesn't press Carry on as it comes up" {
+  tab = take_timed_bids()
+  run_out_on(tab, "")
+  for is_dismissed in [false, true] {
+    tab.key_down("space")
+    wait(1s)
+    tab.key_up("space")
+    expect tab.is_visible("Carry on") != is_dismissed
+  }
+}
+
+test "the time left is in a phone's window, just above the price" {
+  set_time_limit(120s)
+  (width, height) = each((320, 568), (390, 370))
+  tab = take_timed_bids()
+  tab.resize(width, height)
+  listen(tab)
+  (clock, field) = (tab.bounding_box(role(:timer)), tab.bounding_box(css("#price")))
+  expect 0.0 <= clock.y and field.y + field.height <= F64(height)
+  expect 0.0 <= field.y - (clock.y + clock.height) < 8.0
+  expect field.x < clock.x and clock.x + clock.width <= field.x + field.width
+}
+
+test "a call that's sent as time runs out is marked once, and is clean, in each of two tabs" {
+  tab = take_timed_bids()
+  other = take_bids()
+  for player in [tab, other] { press_keys(player, "845b847") }
+  listen(tab)
+  wait(each(9999ms, 10s, 10_001ms))
+  tab.press("enter")
+  wait(2s)
+  expect marked(tab) == 1 and marked(other) == 1
+  expect recorded(tab).map(it => it.is_slow) == [true, true]
+}
