@@ -42,7 +42,9 @@ pub view HouseRules(on.close) {
       for pace in Pace.all {
         <div>
           <dt>{pace.label}</dt>
-          <dd>"Slow from {in_seconds(slow_from(pace))}. Time's up at {in_seconds(limit(pace))}."</dd>
+          <dd>
+            "Slow from {in_seconds(slow_from(pace))}. Time's up at {in_seconds(limit(pace))}."
+          </dd>
         </div>
       }
     </dl>
