@@ -90,8 +90,20 @@ pub fn Record.tally(self, situation: Situation) -> Tally {
 
 // The middle time of a situation's clean timed calls, or the longer of the two middle ones.
 pub fn Record.typical_time(self, situation: Situation) -> Tenths? {
+  spec clean_times = @outcomes
+    .filter(it => it.situation == situation)
+    .filter(it => it.loss is none)
+    .filter_map(it => it.tenths)
+  claim (result is none) == clean_times.is_empty()
+  claim if result is some(time) {
+    clean_times.count(it => it < time) <= clean_times.size / 2 < clean_times.count(it => it <= time)
+  }
+
   times = @calls_in(situation).filter(call => call.loss is none).filter_map(call => call.tenths)
-  times.sorted().get(times.size / 2)
+  if times.is_empty() { return none }
+  in_order = times.sorted()
+  proof place_in_order(in_order, times.size / 2)
+  in_order[times.size / 2]
 }
 
 pub fn Record.losses(self, situation: Situation, loss: Loss) -> Int {
@@ -148,6 +160,19 @@ pub fn Record.slowest(self) -> List<Situation> {
 
   worst = Situation.all.map(situation => @tally(situation).slow_percent()).max() else 0
   Situation.all.filter(it => @tally(it).slow > 0 and @tally(it).slow_percent() == worst)
+}
+
+// In a sorted list, all the shorter times come before a place, and no longer one does.
+proof fn place_in_order(times: [Tenths], place: Size) {
+  require place < times.size
+  require every i in 0..place { times[i] <= times[place] }
+  require every i in place..times.size { times[i] >= times[place] }
+
+  spec time = times[place]
+  claim times.count(it => it < time) <= place < times.count(it => it <= time)
+
+  prove times[place..].count(it => it < time) == 0
+  prove times[..place + 1].count(it => it <= time) == place + 1
 }
 
 // Removing a situation's oldest call takes the first off its calls, and leaves the others' alone.
