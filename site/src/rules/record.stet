@@ -170,9 +170,6 @@ proof fn place_in_order(times: [Tenths], place: Size) {
 
   spec time = times[place]
   claim times.count(it => it < time) <= place < times.count(it => it <= time)
-
-  prove times[place..].count(it => it < time) == 0
-  prove times[..place + 1].count(it => it <= time) == place + 1
 }
 
 // Removing a situation's oldest call takes the first off its calls, and leaves the others' alone.
