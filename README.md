@@ -75,7 +75,8 @@ These are the rules of the clock.
 - For a second after that, nothing presses "Carry on" or gets into the fields. The buttons at the
   top of the page still work, including Leave, and so does `Esc`.
 - A recorded call keeps its time. Timed and untimed calls share a record, and calls that were saved
-  before there was a clock are untimed.
+  before there was a clock are untimed. A tab that still has the page from before the clock keeps
+  every call when it saves, but drops their times.
 - A card's percentage is of slips alone. If it has clean timed calls, it shows how many were slow,
   and their typical time, which is the middle one, or the longer of the two middle ones.
 - A kind's trouble is its slips plus half its slow calls, as the nearest whole percentage of its
@@ -120,23 +121,31 @@ in site/src/rules, and the last item's are in site/src/app.stet.
 - A burst counts as heard twice just when it went back to its start after a shout had come out. Its
   call is marked like any other, and gives nothing to record. Every other marked call gives its
   moment and its loss, even if the trainee gave up.
+- A drill has a clock just while a call is due in an auction that started on the clock. It starts
+  as the call falls due, no move resets it while the call is due, and a rewound burst keeps none of
+  it. The call's time is rounded down to a tenth and stops at the limit, and it's slow just when
+  it's right and reached the table's "Slow from". Both go with the call to the record.
+- An unfinished call is marked once time's up, and not before. A right call is clean however late.
 - A call that's added to a pace's record is filed under that moment, which keeps its latest 20 in
   order. The other moments and paces are left alone, as the other paces are by a clearing. The
   counts are exact, the percentages are the nearest whole ones, and the weakest spots are just those
-  with the highest percentage, if that's above 0.
+  with the highest percentage, if that's above 0. The kinds where you hesitate most are found in the
+  same way from the slow calls, and a typical time is the middle one, or the longer of two.
+- Trouble is as the rules above say. With no slow calls it's the percentage of slips, and it's never
+  less than that.
 - The plan for an auction has twelve bursts, with at least two of each kind. The other four go in
-  proportion to the percentages of slips, each plus one, by highest averages. So a kind with a
-  higher percentage never gets fewer, and the worst gets more than any kind whose percentage is
-  under half of its own by a point or more. A trainee's only weak spot gets six, from 5% up, which
-  is one slip in 20. Equal percentages give three each.
+  proportion to the troubles, each plus one, by highest averages. So a kind with more trouble never
+  gets fewer, and the worst gets more than any kind whose trouble is under half of its own by a
+  point or more. A trainee's only weak spot gets six, from a trouble of 5 up, which is one slip or
+  two slow calls in 20. Equal troubles give three each.
 - A composed auction has as many bursts as its plan. Unless the composer gets to its hundredth
   draft, it also has just the plan's number of each kind, with one moment at most to a burst. That
   holds because each draft is checked as it's made, and thrown away if it fails.
 - On the page, `record_book.note` only gets what the drill gave it to record, at that drill's pace,
   and `record_book.clear` only follows a yes in a dialog. Nothing writes to storage but those two,
-  choosing a pace and turning Voices on or off. An auction is only asked for with a plan that was
-  made as above, from what `record_book.at` gave for its pace. These rest on Stet's model of a page,
-  which is experimental.
+  choosing a pace, and turning the clock or Voices on or off. An auction is only asked for with a
+  plan that was made as above, from what `record_book.at` gave for its pace. These rest on Stet's
+  model of a page, which is experimental.
 
 ## What's only tested
 
@@ -148,16 +157,21 @@ in site/src/rules, and the last item's are in site/src/app.stet.
   that an explanation can blame.
 - What joins the page to the rules: that the call which is marked is the one that was typed, that a
   break rewinds the burst, and that the pace which is cleared is the one in the question.
+- That the page gives the drill the true time and the switch's setting, sends the fields when time's
+  up, and ignores the next second's keys and clicks. Also the score's count of slow calls, and what's
+  said of hesitating and of an even mix.
 - That each call on a first hearing is saved, and just once. A page test draws every kind of answer
   and the place of each break, and reads what's saved after each call.
 - That record_book.stet reads and writes the right record, starting from one that the paces shared,
-  and that choosing a pace or Voices leaves the records alone. A page test presses every control
-  that it finds on ten screens, and sees whether what's saved has changed.
+  that records from before the clock open, and that choosing a pace, the clock or Voices leaves the
+  records alone. A page test presses every control that it finds on ten screens, and sees whether
+  what's saved has changed.
 - All that's drawn, timed or saved, including that the board and the lawn show what they're given,
   and for long enough. Page tests read the figures and the chart back against an auction that was
   worked by hand. Another plays two composed auctions from the speech bubbles alone.
 - That the shouts are in view, in four short windows. A phone's keyboard is only stood in for by
-  one of those, and nobody has tried a real phone.
+  one of those, and nobody has tried a real phone. Also that the time left is by the fields in two
+  phone windows, and that the chart's icons don't overlap in four.
 - That a repeated shout can be seen. A page test shows that it gets a new bubble, and
   test/bubbles.py that a new bubble is animated on the built site, with or without reduced motion.
 - Voices are tested against a fake. Nobody has listened to them.
@@ -165,8 +179,8 @@ in site/src/rules, and the last item's are in site/src/app.stet.
 ## The code
 
 In site/src, rules/ has the rules, with no vars or views. session.stet runs the auction,
-record_book.stet keeps the records, and saved.stet the choice of pace and Voices. lawn/ draws the
-scene, rostrum/ takes the calls, and report/ shows how they went.
+record_book.stet keeps the records, and saved.stet the choices of pace, clock and Voices. lawn/
+draws the scene, rostrum/ takes the calls, and report/ shows how they went.
 
 The page uses Stet's look, icons, dialogs and tabs. It leaves out widgets/shortcuts, whose plain
 letters don't work inside a text field, which is where A to F are needed. It leaves out
