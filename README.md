@@ -13,13 +13,22 @@ no server, and your records stay in the browser.
     stet test           # runs the tests, a few of them in Chromium; --scripts adds test/
     stet release        # writes the site to site/dist
 
+## A question for the owner
+
+Should "No prompts" keep the board blank after a slip too? Its ticket says that the board no longer
+fills in between bursts. But the brief says that the true position is shown after a slip, so that
+one mistake is charged only once, and the ticket doesn't lift that rule. With a blank board, one
+lost price would be charged again at every later call, and put down to moments that didn't cause it.
+So after a slip the board still fills in, which does tell you that you slipped.
+
 ## Using it
 
 Type a call as `845` `C` `850` `Enter`, or click the fields and the crowd. `842.5` is $842,500 and
 `1005` is $1,005,000, and each field shows how it's being read. `Esc` pauses, as does opening the
 house rules or hiding the tab, and the burst then starts again, with empty fields. If a shout had
 come out, its call then stays out of your record. Voices has the browser read the shouts aloud.
-Calls are timed if "On the clock" is switched on, beside the choice of pace.
+Calls are timed if "On the clock" is switched on, beside the choice of pace. "No prompts", next to
+it, has you carry the position from one burst to the next.
 
 At the Learner pace the shouts stay up, with the rejected ones marked, and so does the last true
 position. At Saturday and Hot market, the shouts come and go, and you rule on them from memory. At
@@ -84,6 +93,21 @@ These are the rules of the clock.
 - If there are slow calls, "Where you slip" names every kind that has the highest percentage of
   them, rounded the same way. Nothing promises an even mix unless the plan is even.
 
+These are the rules of "No prompts". Where the ones above speak of a verdict, a correction or the
+dots, they give way to these.
+
+- The switch starts off, and is remembered. An auction keeps the setting that it started with. It
+  applies at Saturday and Hot market, and does nothing at Learner.
+- The opening stays on the board until the first shout. After a clean call, the board stays blank.
+- A break puts the position to go on from on the board, until the next shout.
+- After a slip, the true position is on the board until the next call is marked, as it is with
+  prompts. A screen reader is told it too, and a short window scrolls to it.
+- After every call, even a slip or giving up, the page says "Called.", without the call's figures or
+  its time. It adds "Time ran out." and the note on hearing a burst twice, where those apply. There's
+  no correction, and the auction moves on 1.4 seconds later.
+- The dots show only how far the auction has got, to a screen reader too.
+- The time left still shows, and so does everything that comes after the sale.
+
 These must always hold.
 
 - Each call that's marked on a first hearing is recorded exactly once, under one moment and at its
@@ -95,6 +119,8 @@ These must always hold.
   corrections and breaks never count.
 - The clock never turns a right call into a slip, or has a burst marked twice.
 - A record with no slow calls is planned by its percentages of slips.
+- With "No prompts" off, or at Learner, an auction has all of its prompts.
+- The same call, made in the same time, is marked and recorded alike with "No prompts" on or off.
 
 ## What's proved
 
