@@ -68,10 +68,13 @@ pub type Drill {
   pub readonly auction: Auction,
   pub readonly pace: Pace,
   pub readonly is_timed: Bool,
+  pub readonly has_prompts: Bool,
   pub readonly marks: List<Mark>,
   pub readonly stage: Stage,
   pub readonly is_hearing_again: Bool,
   pub readonly clock_start: MonotonicTime?,
+  // No shout has come since the briefing or the latest break.
+  pub readonly is_starting_afresh: Bool,
 }
   // The bursts are marked in order, and none of them twice.
   claim @marks.size <= @auction.bursts.size
@@ -87,7 +90,9 @@ pub type Drill {
   }
   // No move changes the auction, and none takes back or changes a mark.
   claim every method { @auction == old @auction and @pace == old @pace }
-  claim every method { @is_timed == old @is_timed }
+  claim every method {
+    @is_timed == old @is_timed and @has_prompts == old @has_prompts
+  }
   claim every method { (old @marks).is_prefix_of(@marks) }
   // Nobody is marked on a bid that they didn't hear. A burst starts with no shouts, they come out
   // one at a time, the trainee's turn comes after the last, and only then can there be a mark.
@@ -116,19 +121,31 @@ pub type Drill {
   claim every method {
     if old @stage == :calling and @stage == :calling { @clock_start == old @clock_start }
   }
+  // A learner always has prompts, and a fresh start is over by the first shout.
+  claim if @pace == :learner { @has_prompts }
+  claim if @stage is :briefing { @is_starting_afresh }
+  claim if @is_starting_afresh and @is_in_burst() { @stage == :listening(0) }
 
-pub fn Drill.new(auction: Auction, pace: Pace, is_timed: Bool = false) -> Drill {
+pub fn Drill.new(
+  auction: Auction,
+  pace: Pace,
+  is_timed: Bool = false,
+  wants_no_prompts: Bool = false,
+) -> Drill {
   claim result.auction == auction and result.pace == pace and result.stage == :briefing
   claim result.is_timed == is_timed
+  claim result.has_prompts == not (wants_no_prompts and pace is :saturday | :hot)
 
   Drill {
     auction,
     pace,
     is_timed,
+    has_prompts: pace == :learner or not wants_no_prompts,
     marks: [],
     stage: :briefing,
     is_hearing_again: false,
     clock_start: none,
+    is_starting_afresh: true,
   }
 }
 
@@ -163,6 +180,9 @@ pub fn Drill.carry_on(edit self) {
     else => old @stage
   }
 
+  // Going on neither fills the board in nor blanks it.
+  claim @board() == old @board() and @is_starting_afresh == old @is_starting_afresh
+
   if @stage is not :briefing | :marked { return }
   @stage = if @marks.size == @auction.bursts.size { :sold } else { :listening(0) }
 }
@@ -179,20 +199,25 @@ pub fn Drill.hear_next(edit self, now: MonotonicTime) {
       @stage is :listening(_) and @heard() == old @heard() + [lines[old @heard().size]]
     }
   } else {
-    @stage == old @stage
+    identical(self, old self)
   }
 
   :listening(heard) = @stage else return
   has_more = heard < @auction.bursts[@marks.size].lines.size
   @stage = if has_more { :listening(heard + 1) } else { :calling }
+  @is_starting_afresh = false
   if @is_timed and not has_more { @clock_start = now }
 }
 
-// A burst that was interrupted is heard again from its start.
+// Takes a break. A burst that was interrupted is heard again from its start.
 pub fn Drill.rewind(edit self) {
   claim @marks == old @marks
   claim @stage == if old @stage is :listening(_) | :calling { :listening(0) } else { old @stage }
 
+  // Nobody has to keep their place through a break.
+  claim @is_starting_afresh and @board() is not none
+
+  @is_starting_afresh = true
   if not @is_in_burst() { return }
   if not @heard().is_empty() { @is_hearing_again = true }
   (@stage, @clock_start) = (:listening(0), none)
@@ -235,6 +260,9 @@ pub fn Drill.call(edit self, attempt: Call?, now: MonotonicTime) -> Outcome? {
     @stage is :marked and not @has_just_slipped() and result?.loss is none
   }
 
+  // Without prompts, a right call is told nothing by the board, and a slip still gets the truth.
+  claim if is_taken and not @has_prompts { (@board() is none) == is_right(@marks[old @marks.size]) }
+
   if @stage is not :calling { return none }
   timing = @timing(now)
   if attempt?.is_finished() == false and timing?.has_run_out() != true { return none }
@@ -258,15 +286,21 @@ pub fn Drill.call(edit self, attempt: Call?, now: MonotonicTime) -> Outcome? {
 }
 
 // The position that the trainee is shown, if any. After a slip it stays up for the whole of the
-// next burst, so that hurrying past the correction can't cost them a second one.
+// next burst, so that hurrying past the correction can't cost them a second one. That goes for an
+// auction without prompts too, where nothing else would put them right.
 pub fn Drill.board(self) -> Position? {
   claim if @marks.last() is some(mark) and not is_right(mark) { result == mark.burst.end }
-  claim if @stage is :briefing | :marked | :listening(0) { result is not none }
-  claim if @stage is :marked { result == @marks[@marks.size - 1].burst.end }
+  spec is_given = @has_prompts or @is_starting_afresh
+  claim if is_given and @stage is :briefing | :marked | :listening(0) { result is not none }
+  claim if @stage is :marked and result is some(shown) {
+    shown == @marks[@marks.size - 1].burst.end
+  }
 
-  // Otherwise it's kept up for a learner, and for nobody else once the shouting has begun.
+  // Otherwise it's kept up for a learner, and for nobody else once the shouting has begun. Without
+  // prompts it doesn't come back between bursts, unless there's a break.
   spec has_begun = @stage is :calling or (@stage is :listening(heard) and heard > 0)
-  claim (result is none) == (has_begun and @pace != :learner and not @has_just_slipped())
+  claim (result is none)
+    == ((has_begun or not is_given) and @pace != :learner and not @has_just_slipped())
 
   // It's just where the burst that's to be called starts from, so it can't mislead.
   claim if result is some(shown) and @marks.size < @auction.bursts.size {
@@ -274,7 +308,13 @@ pub fn Drill.board(self) -> Position? {
   }
 
   is_from_memory = @pace != :learner and not @has_just_slipped()
-  if is_from_memory and @is_in_burst() and @stage != :listening(0) { return none }
+  is_blank = if @has_prompts {
+    @is_in_burst() and @stage != :listening(0)
+  } else {
+    not @is_starting_afresh
+  }
+
+  if is_from_memory and is_blank { return none }
   @marks.last()?.burst.end else @auction.opening
 }
 

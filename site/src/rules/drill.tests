@@ -78,7 +78,7 @@ test "a burst that's rewound is heard again from its start" {
 
 // This trainee carries a position in their head, and only mends it from the board.
 test "each lapse of a trainee who reads the board is charged just once" (lapses: [Bool; 4]) {
-  var drill = Drill(short_auction(), :hot)
+  var drill = Drill(short_auction(), :hot, wants_no_prompts: each(false, true))
   var belief = at(860_000, :anh, 10_000)
   for has_lapse in lapses {
     listen(edit drill)
@@ -184,4 +184,33 @@ test "a right call that's past the limit is clean and slow" {
   listen(edit drill)
   expect drill.call(call_of(at(880_000, :carla, 10_000)), Clock.monotonic() + 1h)
     == Outcome { situation: :plain, loss: none, tenths: 80, is_slow: true }
+}
+
+test "without prompts the board stays blank after a right call, except for a learner" {
+  pace = each(Pace.all)
+  var drill = Drill(short_auction(), pace, wants_no_prompts: true)
+  drill.carry_on()
+  expect drill.board() == at(860_000, :anh, 10_000)
+  listen(edit drill)
+  _ = drill.call(call_of(at(880_000, :carla, 10_000)), Clock.monotonic())
+  shown = if pace == :learner { some(at(880_000, :carla, 10_000)) } else { none }
+  expect drill.board() == shown
+  drill.carry_on()
+  expect drill.board() == shown
+}
+
+test "without prompts a break puts the position up until the next shout, wherever it falls" {
+  var drill = Drill(short_auction(), :saturday, wants_no_prompts: true)
+  listen(edit drill)
+  _ = drill.call(call_of(at(880_000, :carla, 10_000)), Clock.monotonic())
+  for move in 0..each(0..=4) {
+    if move == 0 { drill.carry_on() } else { drill.hear_next(Clock.monotonic()) }
+  }
+
+  drill.rewind()
+  expect drill.board() == at(880_000, :carla, 10_000)
+  drill.carry_on()
+  expect drill.board() == at(880_000, :carla, 10_000)
+  drill.hear_next(Clock.monotonic())
+  expect drill.board() is none
 }
