@@ -28,12 +28,13 @@ claim never uses record_book.note except [session.call]
 
 claim before record_book.clear(_) { dialog.confirm returned true }
 
-// Nothing else is written but the three choices, whose file can't reach the records' slots.
+// Nothing else is written but the four choices, whose file can't reach the records' slots.
 claim never uses Storage.set except [
   record_book.note,
   record_book.clear,
   saved.choose_pace,
   saved.choose_clock,
+  saved.choose_no_prompts,
   saved.toggle_voices,
 ]
 

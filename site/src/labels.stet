@@ -23,13 +23,14 @@ pub table occasion(situation: Situation) -> Str {
 }
 
 pub const heard_twice = "Heard twice, so it's not in your record."
+pub const time_ran_out = "Time ran out."
 
 // What a verdict, a correction and a review say of a call's time, if it has one.
 pub fn time_words(mark: Mark) -> Text? {
   timing = try mark.timing
   time = in_seconds(timing.tenths())
   words = if mark.is_slow() { "It was slow, at {time}." } else { "It took {time}." }
-  if timing.has_run_out() { "Time ran out. {words}" } else { words }
+  if timing.has_run_out() { "{time_ran_out} {words}" } else { words }
 }
 
 pub fn ruling_words(ruling: Ruling) -> Text {

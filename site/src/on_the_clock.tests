@@ -1,27 +1,19 @@
 // Page tests of timed auctions, from the switch to the marking of each call.
-import json
 import test_tabs { BrowserTab, css, open_tab, role, wait }
 import ./agent { Agent }
 import ./rules/marking { Loss }
 import ./rules/pace { Pace }
 import ./rules/record { Outcome }
-import ./rules/records { Records }
 import ./rules/samples { stepping_script }
 import ./trainee {
-  Break, ScriptedAgent, board, call_after, interrupt, listen, press_keys, shouts, start_at,
-  take_bids, take_timed_bids,
+  Break, ScriptedAgent, board, call_after, has_empty_fields, interrupt, listen, press_keys,
+  recorded, shouts, start_at, take_bids, take_timed_bids, time_left,
 }
 
 with test_tabs, Agent = ScriptedAgent { script: stepping_script() }
 
-fn time_left(tab: BrowserTab) -> List<Text> { tab.texts(role(:timer)) }
 fn time_taken(tab: BrowserTab) -> List<Text> { tab.texts(css(".time")) }
 fn marked(tab: BrowserTab) -> Int { tab.count(css(".progress :is(.clean, .slip)")) }
-
-fn recorded(tab: BrowserTab, pace: Pace = :saturday) -> List<Outcome> {
-  text = tab.stored(:local, "records") else return []
-  json.decode<Records>(text).at(pace).outcomes
-}
 
 test "each call's time is in its verdict, its review and the record" {
   calls = [
@@ -117,12 +109,6 @@ fn run_out_on(tab: BrowserTab, keys: Str) {
   wait(9900ms)
   press_keys(tab, keys)
   wait(100ms)
-}
-
-fn has_empty_fields(tab: BrowserTab) -> Bool {
-  tab.value("I have") == ""
-    and tab.value("Looking for") == ""
-    and tab.count(css("[name=holder]:checked, .bidder[aria-pressed=true]")) == 0
 }
 
 test "when time's up the fields are marked as they stand, and only what's in them is quoted" {

@@ -12,7 +12,7 @@ import ./saved
 import ./voices { Voices, pitch_of }
 
 const lead_in = 1s
-const clean_call_time = 1400ms
+const verdict_time = 1400ms
 const settling_time = 1s
 const time_per_letter = 20ms
 
@@ -29,7 +29,12 @@ pub fn start() {
   if @current is not none { @lot = Lot.all[(Int(@lot) + 1) % Lot.all.size] }
   pace = saved.pace
   script = Agent.list_auction(mix_for(record_book.at(pace)), pace)
-  @current = Drill(Auction(script), pace, is_timed: saved.wants_clock)
+  @current = Drill(
+    Auction(script),
+    pace,
+    is_timed: saved.wants_clock,
+    wants_no_prompts: saved.wants_no_prompts,
+  )
   Window.scroll_to("top")
 }
 
@@ -43,7 +48,7 @@ pub fn leave() {
 // The auction stands still for the briefing and for a correction, as well as for a pause.
 pub live is_running = @current is some(drill)
   and not @is_paused
-  and (drill.is_in_burst() or (drill.stage is :marked and not drill.has_just_slipped()))
+  and (drill.is_in_burst() or (drill.stage is :marked and not drill.is_correcting()))
 
 // A break would cost the trainee their place, so the burst starts again afterward.
 pub fn pause() {
@@ -95,8 +100,8 @@ task keep_time {
   if drill.stage is :listening(_) {
     await let_shout_ring(drill)
     if edit @current is some(latest) { latest.hear_next(Clock.monotonic()) }
-  } else if drill.stage is :marked and not drill.has_just_slipped() {
-    await sleep(clean_call_time)
+  } else if drill.stage is :marked and not drill.is_correcting() {
+    await sleep(verdict_time)
     carry_on()
   }
 }

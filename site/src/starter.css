@@ -17,7 +17,9 @@ fieldset label:has(:focus-visible) { outline: 2px solid var(--ring); outline-off
 fieldset input { position: absolute; inset: 0; width: 100%; height: 100%; margin: 0; opacity: 0; cursor: pointer; }
 small { display: block; color: var(--muted-foreground); font-size: 0.78rem; }
 
-.clock { display: flex; flex-wrap: wrap; align-items: center; gap: 0 0.5rem; padding-block: 0.25rem; }
-.clock input { margin: 0; }
+.switches { display: grid; grid-template-columns: repeat(auto-fit, minmax(10rem, 1fr)); align-items: start; gap: 0.25rem 0.75rem; }
+.switch { display: grid; grid-template-columns: auto minmax(0, 1fr); align-items: center; gap: 0 0.5rem; padding-block: 0.25rem; }
+.switch input { margin: 0; }
+.switch small { grid-column: 2; line-height: 1.25; }
 
 button { width: 100%; height: 3.25rem; font-size: 1.1rem; }

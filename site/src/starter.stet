@@ -1,4 +1,4 @@
-// The choices of pace and clock, and the button that starts an auction.
+// The choices of pace, clock and prompts, and the button that starts an auction.
 import ./rules/pace { Pace }
 import ./saved
 import ./session
@@ -27,18 +27,37 @@ pub view Starter(label: Str) {
         </label>
       }
     </fieldset>
-    <label class="clock">
-      <input
-        type="checkbox"
-        role="switch"
-        aria-label="On the clock"
-        aria-describedby="clock-hint"
-        checked={saved.wants_clock}
-        on.change={saved.choose_clock(checked)}
+    <div class="switches">
+      <Switch
+        id="clock"
+        label="On the clock"
+        hint="Finds where you hesitate"
+        is_on={saved.wants_clock}
+        on.choose={saved.choose_clock(value)}
       />
-      <b>"On the clock"</b>
-      <small id="clock-hint">"Finds where you hesitate"</small>
-    </label>
+      <Switch
+        id="no-prompts"
+        label="No prompts"
+        hint="At Saturday and Hot market. Learner stays as it is."
+        is_on={saved.wants_no_prompts}
+        on.choose={saved.choose_no_prompts(value)}
+      />
+    </div>
     <button class="primary" on.click={session.start()}>{label}</button>
   </div>
+}
+
+view Switch(id: HtmlName, label: Str, hint: Str, is_on: Bool, on.choose: Bool) {
+  <label class="switch">
+    <input
+      type="checkbox"
+      role="switch"
+      aria-label={label}
+      aria-describedby="{id}-hint"
+      checked={is_on}
+      on.change={on.choose(checked)}
+    />
+    <b>{label}</b>
+    <small id="{id}-hint">{hint}</small>
+  </label>
 }

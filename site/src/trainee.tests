@@ -1,8 +1,11 @@
 // What the page tests share: the hand-worked auction, and the steps that a trainee takes.
-import test_tabs { BrowserTab, becomes_true, css, open_tab, wait }
+import json
+import test_tabs { BrowserTab, becomes_true, css, open_tab, role, wait }
 import ./agent { Agent }
 import ./rules/auction { Script, Situation }
 import ./rules/pace { Pace }
+import ./rules/record { Outcome }
+import ./rules/records { Records }
 import ./rules/samples { short_script }
 
 pub data SampleAgent {}
@@ -92,6 +95,18 @@ pub fn interrupt(tab: BrowserTab, kind: Break) {
 
 pub fn board(tab: BrowserTab) -> List<Text> { tab.texts(css(".board dd")) }
 pub fn shouts(tab: BrowserTab) -> List<Text> { tab.texts(css(".bubble")) }
+pub fn time_left(tab: BrowserTab) -> List<Text> { tab.texts(role(:timer)) }
+
+pub fn has_empty_fields(tab: BrowserTab) -> Bool {
+  tab.value("I have") == ""
+    and tab.value("Looking for") == ""
+    and tab.count(css("[name=holder]:checked, .bidder[aria-pressed=true]")) == 0
+}
+
+pub fn recorded(tab: BrowserTab, pace: Pace = :saturday) -> List<Outcome> {
+  text = tab.stored(:local, "records") else return []
+  json.decode<Records>(text).at(pace).outcomes
+}
 
 // Calls the whole sample auction, losing the step in its second burst and the bidder in its third.
 pub fn call_with_two_slips(tab: BrowserTab) {

@@ -70,7 +70,7 @@ task call_when_time_is_up {
 fn send(attempt: Call?) {
   session.call(attempt)
   clear()
-  if session.current?.has_just_slipped() == false { Window.focus("price") }
+  if session.current?.is_correcting() == false { Window.focus("price") }
 }
 
 // At a stop this is hidden, and not removed. If time's up removed a field that was being typed in,

@@ -1,5 +1,5 @@
 // The screen for an auction that's under way.
-import ../labels { heard_twice, time_words }
+import ../labels { heard_twice, time_ran_out, time_words }
 import ../lawn/lawn { Lawn }
 import ../report/review { Review }
 import ../rules/amounts { in_figures }
@@ -42,13 +42,15 @@ pub view Rostrum(drill: Drill) {
         <Paused is_in_burst={drill.is_in_burst()} is_hearing_again={drill.is_hearing_again}/>
       } else if drill.stage is :briefing {
         <Briefing opening={drill.auction.opening}/>
-      } else if drill.stage is :marked and drill.marks.last() is some(mark) and mark.is_slip() {
+      } else if drill.is_correcting() and drill.marks.last() is some(mark) {
         <Correction mark={mark}/>
       } else {
-        <p class="prompt" class.clean={drill.stage is :marked} role="status">
+        <p class="prompt" class.clean={drill.stage is :marked and drill.has_prompts} role="status">
           <span>{prompt(drill)}</span>
           if drill.stage is :marked and drill.marks.last() is some(mark) {
-            if time_words(mark) is some(words) {
+            if not drill.has_prompts {
+              if mark.timing?.has_run_out() == true { " "<span class="time">{time_ran_out}</span> }
+            } else if time_words(mark) is some(words) {
               " "<span class="time" class.slow={mark.is_slow()}>{words}</span>
             }
             if mark.was_heard_twice { " "<span class="unrecorded">{heard_twice}</span> }
@@ -61,6 +63,7 @@ pub view Rostrum(drill: Drill) {
 }
 
 fn prompt(drill: Drill) -> Text {
+  if drill.stage is :marked and not drill.has_prompts { return "Called." }
   if drill.stage is :marked and drill.board() is some(position) {
     return "Clean call. {in_figures(position.price)} with {position.holder.label}."
   }

@@ -172,6 +172,13 @@ pub fn Drill.has_just_slipped(self) -> Bool {
   @marks.last()?.is_slip() else false
 }
 
+// A correction waits for the trainee. Without prompts there's none, and the auction moves on.
+pub fn Drill.is_correcting(self) -> Bool {
+  claim result == (@has_prompts and @stage is :marked and not is_right(@marks[@marks.size - 1]))
+
+  @has_prompts and @stage is :marked and @has_just_slipped()
+}
+
 // Goes on from the briefing or a mark, to the next burst or to the fall of the hammer.
 pub fn Drill.carry_on(edit self) {
   claim @marks == old @marks
