@@ -63,7 +63,9 @@ test "the opening is up until the first shout, and the board then stays blank be
 
 test "five right calls are scored and recorded after the sale" {
   tab = take_unprompted_bids()
-  call_cleanly(tab, 5)
+  call_cleanly(tab, 3)
+  expect tab.attribute(css(".progress"), "aria-label") == "3 of 5 called"
+  for burst in 4..=5 { call_after(tab, burst, 0s) }
   wait(1390ms)
   expect said(tab) == ["Called."] and board(tab) == blanks
   wait(10ms)
@@ -89,6 +91,18 @@ test "the time left shows, but a call's time is only told after the sale" {
   expect tab.texts(css(".score")) == ["All 5 of your calls were clean. 1 call was slow."]
   tab.click(role(:tab, "2 clean but slow"))
   expect tab.is_visible("It was slow, at 6.0 s.") and shares(tab) == [2, 6, 2, 2]
+}
+
+test "the dots look and read alike for a quick call, a slow one and a slip" {
+  tab = take_unprompted_bids(is_timed: true)
+  call_after(tab, 1, 2s)
+  call_after(tab, 2, 6s)
+  call(tab, "851", "Finn", "853")
+  listen(tab)
+  expect tab.attribute(css(".progress"), "aria-label") == "3 of 5 called"
+  classes =
+    List.filled_by(5, i => tab.attribute(css(".progress i:nth-child({i + 1})"), "class") else "")
+  expect classes == ["done", "done", "done", "now", ""]
 }
 
 test "time's up is told, and keys that come just after it don't get into the next call" {
@@ -189,6 +203,7 @@ test "at Learner, or with the switch off, a call has its verdict and its board" 
   call(tab, "847", "Dev", "852")
   wait(1m)
   expect tab.is_visible("Carry on")
+  expect tab.attribute(css(".progress"), "aria-label") == "2 of 5 called, 1 slip"
 }
 
 // This is as the page saved it before there was a switch for prompts.

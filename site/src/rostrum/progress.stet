@@ -1,15 +1,13 @@
-// How far the auction has got, with a pip for each burst.
+// How far the auction has got, with a pip for each burst. Without prompts, a pip doesn't say how
+// its call went.
 import ../rules/drill { Drill, Mark }
 
 pub view Progress(drill: Drill) {
-  live total = drill.auction.bursts.size
-  live summary = "{drill.marks.size} of {@total} called, {drill.slips().with_noun("slip", "slips")}"
-    + if drill.slow_calls() > 0 { ", {drill.slow_calls()} slow" } else { "" }
-
-  <div class="progress" role="img" aria-label={@summary}>
-    for i in 0..@total {
-      mark: read Mark? = drill.marks.get(i)
+  <div class="progress" role="img" aria-label={summary(drill)}>
+    for i in 0..drill.auction.bursts.size {
+      mark: read Mark? = if drill.has_prompts { drill.marks.get(i) } else { none }
       <i
+        class.done={not drill.has_prompts and i < drill.marks.size}
         class.clean={mark?.is_slip() == false}
         class.slow={mark?.is_slow() == true}
         class.slip={mark?.is_slip() == true}
@@ -17,4 +15,11 @@ pub view Progress(drill: Drill) {
       ></i>
     }
   </div>
+}
+
+fn summary(drill: Drill) -> Text {
+  called = "{drill.marks.size} of {drill.auction.bursts.size} called"
+  if not drill.has_prompts { return called }
+  "{called}, {drill.slips().with_noun("slip", "slips")}"
+    + if drill.slow_calls() > 0 { ", {drill.slow_calls()} slow" } else { "" }
 }
