@@ -184,6 +184,15 @@ test "a slip isn't corrected or waited on, but the true position is up until the
   expect recorded(tab, pace: pace).map(it => it.loss is none) == [false, true]
 }
 
+test "a screen reader is told the true position after a slip, and nothing after a right call" {
+  tab = take_unprompted_bids()
+  call(tab, "845", "Bruce", "850")
+  expect tab.texts(css(".put-right[aria-live]"))
+    == ["It's $845,000 with Bruce, in steps of $2,000."]
+  call(tab, "847", "Dev", "849")
+  expect tab.texts(css(".put-right")).join("") == ""
+}
+
 test "a break just after a slip stops the auction, which then goes on by itself" {
   tab = take_unprompted_bids()
   call(tab, "845", "Bruce", "850")

@@ -135,3 +135,18 @@ test "however a burst begins, its shouts are in the window" with test_tabs, Agen
   tab.click("Resume")
   expect_burst_in_window(tab, height, has_slipped: true)
 }
+
+test "without prompts, the board is in the window from a slip until the next burst's last shout"
+    with test_tabs, Agent = SampleAgent {} {
+  set_time_limit(120s)
+  (width, height) = each((844, 340), (390, 370), (375, 553), (640, 400), (320, 300))
+  tab = open_tab("/")
+  tab.resize(width, height)
+  for control in ["No prompts", "Hot market", "Start the auction", "Take bids"] {
+    tab.click(control)
+  }
+
+  call(tab, "880", "Anh", "890")
+  expect is_in_window(tab, css(".board"), height) and is_in_window(tab, css(".prompt"), height)
+  expect_burst_in_window(tab, height, has_slipped: true)
+}

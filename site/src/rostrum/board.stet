@@ -4,7 +4,7 @@ import ../rules/bidding { Position }
 
 // Once a burst has begun, the board is behind it, and says so.
 pub view Board(position: Position?, is_behind: Bool) {
-  <dl class="board" aria-label="The true position">
+  <dl id="board" class="board" aria-label="The true position">
     <Reading
       label={if is_behind { "Price was" } else { "Standing price" }}
       text={position.map(it => in_figures(it.price))}

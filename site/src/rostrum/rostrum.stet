@@ -15,6 +15,7 @@ pub view Rostrum(drill: Drill) {
     drill.board() is not none and drill.is_in_burst() and not drill.heard().is_empty()
 
   // A short window hasn't room for both the shouts and the desk, so it shows the one that's needed.
+  // After a slip that gets no correction, that's the board.
   task keep_in_window {
     restart on drill.stage
 
@@ -22,6 +23,8 @@ pub view Rostrum(drill: Drill) {
       Window.scroll_into_view("shouts")
     } else if drill.stage is :calling {
       Window.scroll_into_view("desk")
+    } else if drill.stage is :marked and drill.has_just_slipped() and not drill.has_prompts {
+      Window.scroll_into_view("board")
     }
   }
 
@@ -37,6 +40,15 @@ pub view Rostrum(drill: Drill) {
     />
     <Progress drill={drill}/>
     <Board position={drill.board()} is_behind={@is_board_behind}/>
+    // With no correction to read out, this is how a screen reader gets the truth after a slip.
+    if not drill.has_prompts {
+      <p class="sr-only put-right" aria-live="polite">
+        if drill.stage is :marked and drill.has_just_slipped() and drill.board() is some(position) {
+          "It's {in_figures(position.price)} with {position.holder.label}, "
+          "in steps of {in_figures(position.step)}."
+        }
+      </p>
+    }
     <div id="desk" class="desk">
       if session.is_paused {
         <Paused is_in_burst={drill.is_in_burst()} is_hearing_again={drill.is_hearing_again}/>
