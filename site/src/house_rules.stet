@@ -1,4 +1,4 @@
-// The rules that the crowd's shouts are judged by, how to make a call, and how it's timed.
+// The rules that the crowd's shouts are judged by, how to make a call, and what the switches do.
 import widgets/dialog
 import ./rules/pace { Pace }
 import ./rules/timing { in_seconds, limit, slow_from }
@@ -48,6 +48,12 @@ pub view HouseRules(on.close) {
         </div>
       }
     </dl>
+    <h3>"Calling with no prompts"</h3>
+    <p>
+      "With “No prompts” on, at Saturday and Hot market, the page just says “Called.” and moves on, "
+      "and you see how you did after the sale. "
+      "The board stays blank between bursts, except after a break or a slip."
+    </p>
     <footer><button class="primary" on.click={on.close()}>"Got it"</button></footer>
   </dialog.Dialog>
 }

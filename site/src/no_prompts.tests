@@ -248,3 +248,10 @@ test "an auction keeps the setting that it started with, whatever another tab ch
   call_cleanly(tab, 1)
   expect said(tab) == ["Clean call. $845,000 with Bruce."] and board(tab) == after_first
 }
+
+test "the house rules explain the switch" {
+  tab = open_tab("/")
+  tab.click("House rules")
+  expect tab.is_visible("Calling with no prompts")
+  expect tab.has_text(css(".house-rules"), "blank between bursts, except after a break or a slip.")
+}
