@@ -19,7 +19,8 @@ small { display: block; color: var(--muted-foreground); font-size: 0.78rem; }
 
 .switches { display: grid; grid-template-columns: repeat(auto-fit, minmax(10rem, 1fr)); align-items: start; gap: 0.25rem 0.75rem; }
 .switch { display: grid; grid-template-columns: auto minmax(0, 1fr); align-items: center; gap: 0 0.5rem; padding-block: 0.25rem; }
-.switch input { margin: 0; }
-.switch small { grid-column: 2; line-height: 1.25; }
+.switch input { grid-area: 1 / 1; margin: 0; }
+.switch b { grid-area: 1 / 2; }
+.switch small { grid-area: 2 / 2; line-height: 1.25; }
 
 button { width: 100%; height: 3.25rem; font-size: 1.1rem; }
