@@ -209,6 +209,9 @@ pub fn Drill.hear_next(edit self, now: MonotonicTime) {
     identical(self, old self)
   }
 
+  // The first shout ends a fresh start.
+  claim if old @stage is :listening(_) { not @is_starting_afresh }
+
   :listening(heard) = @stage else return
   has_more = heard < @auction.bursts[@marks.size].lines.size
   @stage = if has_more { :listening(heard + 1) } else { :calling }
@@ -224,10 +227,12 @@ pub fn Drill.rewind(edit self) {
   // Nobody has to keep their place through a break.
   claim @is_starting_afresh and @board() is not none
 
+  if @is_in_burst() {
+    if not @heard().is_empty() { @is_hearing_again = true }
+    (@stage, @clock_start) = (:listening(0), none)
+  }
+
   @is_starting_afresh = true
-  if not @is_in_burst() { return }
-  if not @heard().is_empty() { @is_hearing_again = true }
-  (@stage, @clock_start) = (:listening(0), none)
 }
 
 // Marks a call, and returns what goes in the record, which is nothing if the burst was heard twice.
@@ -409,4 +414,21 @@ proof fn shouts_lead_to_line(burst: Burst, count: Size) {
     == if count == burst.lines.size { burst.end } else { burst.lines[count].before }
 
   if count > 0 { shouts_lead_to_line(burst, count - 1) }
+}
+
+// The same call, made in the same time, is marked and recorded alike with prompts or without.
+pub proof fn prompts_change_no_mark(one: Drill, other: Drill, attempt: Call?, now: MonotonicTime) {
+  require one.auction == other.auction and one.pace == other.pace and one.marks == other.marks
+  require one.stage == other.stage and one.is_hearing_again == other.is_hearing_again
+  require one.clock_start == other.clock_start
+  require marked(one, attempt, now) returns _ and marked(other, attempt, now) returns _
+
+  claim marked(one, attempt, now) == marked(other, attempt, now)
+}
+
+// The marks after a call, and what it gives to the record.
+fn marked(drill: Drill, attempt: Call?, now: MonotonicTime) -> (List<Mark>, Outcome?) {
+  var trial = copy drill
+  outcome = trial.call(attempt, now)
+  (trial.marks, outcome)
 }
