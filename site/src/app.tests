@@ -1,6 +1,6 @@
 import test_tabs { BrowserTab, css, open_tab, wait }
 import ./rules/listener { Listener }
-import ./trainee { board, call, shouts, take_bids }
+import ./trainee { board, call, shouts, start_at, take_bids }
 
 with test_tabs
 
@@ -59,6 +59,28 @@ test "a trainee's blind spot is found from the crowd's words alone, and then dri
   expect tab.is_visible("You called 6 of 12 bursts cleanly. You lost the price 6 times.")
   expect tab.texts(css(".losses"))
     == ["Nothing lost", "Nothing lost", "Lost: price 9", "Nothing lost"]
+}
+
+// This trainee believes their own wrong call, and only the board can put them right.
+test "without prompts, each lapse in a whole composed auction is charged just once" {
+  set_time_limit(120s)
+  tab = open_tab("/")
+  tab.click("No prompts")
+  start_at(tab, "Hot market")
+  var listener = Listener { price: 0, holder: "", step: 0 }
+  for burst in 0..12 {
+    expect (board(tab)[0] != "?") == [0, 3, 4, 9].has(burst)
+    if board(tab) is [price, holder, step, _] and price != "?" {
+      listener = Listener { price: figure(price), holder, step: figure(step) }
+    }
+
+    watch_burst(tab, edit listener)
+    if [2, 3, 8, 11].has(burst) { listener.price += 100_000 }
+    call(tab, "{listener.price}", listener.holder, "{listener.price + listener.step}")
+  }
+
+  wait(1400ms)
+  expect tab.is_visible("You called 8 of 12 bursts cleanly. You lost the price 4 times.")
 }
 
 test "no clicks or keys make the page panic" {

@@ -204,6 +204,27 @@ test "a break just after a slip stops the auction, which then goes on by itself"
   expect board(tab) == after_first
 }
 
+// What's saved after a first call that's typed like this, and sent this long after it's due.
+fn saved_after(keys: Str, time: Duration, wants_no_prompts: Bool) -> List<Outcome> {
+  tab = open_tab("/", browser: if wants_no_prompts { "without" } else { "with" })
+  if wants_no_prompts { tab.click("No prompts") }
+  tab.click("On the clock")
+  start_at(tab, "Saturday")
+  listen(tab)
+  press_keys(tab, keys)
+  wait(time)
+  tab.press("enter")
+  expect tab.is_visible("Called.") == wants_no_prompts
+  tab.click("Leave")
+  recorded(tab)
+}
+
+test "the same call in the same time is recorded alike with the switch on or off" {
+  (keys, time) = (each("845b847", "855b857", "845c847", "845b850"), each(4900ms, 5s, 10s))
+  with_prompts = saved_after(keys, time, false)
+  expect with_prompts.size == 1 and saved_after(keys, time, true) == with_prompts
+}
+
 test "at Learner, or with the switch off, a call has its verdict and its board" {
   tab = if each(true, false) { take_unprompted_bids(pace: "Learner") } else { take_bids() }
   call(tab, "845", "Bruce", "847")
