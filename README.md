@@ -140,6 +140,10 @@ in site/src/rules, and the last item's are in site/src/app.stet.
   marked twice, and the score counts just those marks.
 - After any slip, the position for the board is the true one until the next call is marked.
   Following the next burst's shouts from there gives the position that its call is marked against.
+- A drill goes without prompts just when that was asked for at Saturday or Hot market, and no move
+  changes that. It then has a position for the board only from the briefing or a break until the
+  next shout, and after a slip. It never waits on a correction, and one with prompts does after every
+  slip. Two drills that differ only in their prompts mark a call alike, and give the same to record.
 - A burst is found to have a change of step, a rejected bid or a crossing just when it had one.
 - A slip that's charged to the step, and added the one from just before the latest change, is put
   down to a change of step. Any other call is put down to a moment that its burst had, and to plain
@@ -169,9 +173,9 @@ in site/src/rules, and the last item's are in site/src/app.stet.
   holds because each draft is checked as it's made, and thrown away if it fails.
 - On the page, `record_book.note` only gets what the drill gave it to record, at that drill's pace,
   and `record_book.clear` only follows a yes in a dialog. Nothing writes to storage but those two,
-  choosing a pace, and turning the clock or Voices on or off. An auction is only asked for with a
-  plan that was made as above, from what `record_book.at` gave for its pace. These rest on Stet's
-  model of a page, which is experimental.
+  choosing a pace, and turning the clock, "No prompts" or Voices on or off. An auction is only asked
+  for with a plan that was made as above, from what `record_book.at` gave for its pace. These rest
+  on Stet's model of a page, which is experimental.
 
 ## What's only tested
 
@@ -186,10 +190,13 @@ in site/src/rules, and the last item's are in site/src/app.stet.
 - That the page gives the drill the true time and the switch's setting, sends the fields when time's
   up, and ignores the next second's keys and clicks. Also the score's count of slow calls, and what's
   said of hesitating and of an even mix.
+- That the page gives the drill the setting of "No prompts", and then says just "Called.", moves on
+  by itself and keeps the dots alike. Also that after a slip the board is in five short windows, and
+  that the position is put where a screen reader should announce it. Nobody has tried a real one.
 - That each call on a first hearing is saved, and just once. A page test draws every kind of answer
   and the place of each break, and reads what's saved after each call.
 - That record_book.stet reads and writes the right record, starting from one that the paces shared,
-  that records from before the clock open, and that choosing a pace, the clock or Voices leaves the
+  that records from before the clock open, and that choosing a pace, a switch or Voices leaves the
   records alone. A page test presses every control that it finds on ten screens, and sees whether
   what's saved has changed.
 - All that's drawn, timed or saved, including that the board and the lawn show what they're given,
@@ -205,8 +212,8 @@ in site/src/rules, and the last item's are in site/src/app.stet.
 ## The code
 
 In site/src, rules/ has the rules, with no vars or views. session.stet runs the auction,
-record_book.stet keeps the records, and saved.stet the choices of pace, clock and Voices. lawn/
-draws the scene, rostrum/ takes the calls, and report/ shows how they went.
+record_book.stet keeps the records, and saved.stet the choices of pace, clock, prompts and Voices.
+lawn/ draws the scene, rostrum/ takes the calls, and report/ shows how they went.
 
 The page uses Stet's look, icons, dialogs and tabs. It leaves out widgets/shortcuts, whose plain
 letters don't work inside a text field, which is where A to F are needed. It leaves out
