@@ -206,10 +206,11 @@ type Screen =
   | correction
   | sold
 
-// Loads the page afresh on a record with calls at every pace, and goes to a screen.
+// Loads the page afresh, with prompts, on a record with calls at every pace, and goes to a screen.
 fn go_to(tab: BrowserTab, screen: Screen) {
   records = Records.starting_from(json.decode<Record>(shared_record))
   tab.store(:local, "records", json.encode(records))
+  tab.store(:local, "no_prompts", "false")
   tab.reload()
   match screen {
     :welcome => {}
