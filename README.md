@@ -124,8 +124,10 @@ These must always hold.
 
 ## What's proved
 
-These hold for every input, in calls that return, so not for a price that overflows. The claims are
-in site/src/rules, and the last item's are in site/src/app.stet.
+The proofs are about the rules: what a shout does, how a call is marked, and what should be shown or
+saved. That the page hands them what you typed and the true time, and then shows, waits and saves as
+they say, is only tested. They hold for every input, short of a price so large that it overflows.
+The claims are in site/src/rules, and the last item's are in site/src/app.stet.
 
 - The standing price is the opening bid plus what each accepted bid added, in whole dollars, and
   it's held by whoever made the last accepted bid. A bid is accepted just when the rules above say,
@@ -133,49 +135,53 @@ in site/src/rules, and the last item's are in site/src/app.stet.
 - A rejected bid never changes the price, its holder or the step, and it's ruled out for the true
   reason. The price never falls, and never rises without changing hands. A shout that's repeated
   straight away changes nothing, so taking the two for one can't cause a slip.
-- An auction has just the shouts that were composed for it. They're let out one at a time and in
-  order, and no call is marked until the last is out. A burst that's rewound starts from its first.
+- No shout of an auction is lost, added or moved. They come one at a time, and no call is marked
+  until its burst's last is out. A burst that's restarted begins with its first.
 - A call is clean just when its price, holder and next bid are all right, and any other is a slip.
-  It's charged with one loss, and never with the step if the right step was added. No burst is
-  marked twice, and the score counts just those marks.
-- After any slip, the position for the board is the true one until the next call is marked.
-  Following the next burst's shouts from there gives the position that its call is marked against.
-- A drill goes without prompts just when that was asked for at Saturday or Hot market, and no move
-  changes that. It then has a position for the board only from the briefing or a break until the
-  next shout, and after a slip. It never waits on a correction, and one with prompts does after every
-  slip. Two drills that differ only in their prompts mark a call alike, and give the same to record.
+  A slip is charged to just one of the three, and never to the step if the right step was added. No
+  burst is marked twice, and the counts of clean calls and slips are exact.
+- After any slip, the board has the true position until the next call is marked. Following the next
+  burst's shouts from there gives the right answer for that call.
+- An auction goes without prompts just when that was asked for at Saturday or Hot market, and stays
+  as it started. Its board is then blank, except after a slip, and from the briefing or a break
+  until the next shout. With prompts every slip gets a correction, and without them none does.
+- The same price, holder and next bid, sent in the same time, are marked alike and give the same
+  result to record, with prompts or without. The same keys may not fill in the same call: see the
+  late key in REVIEWS.md.
 - A burst is found to have a change of step, a rejected bid or a crossing just when it had one.
-- A slip that's charged to the step, and added the one from just before the latest change, is put
-  down to a change of step. Any other call is put down to a moment that its burst had, and to plain
-  bidding only if it had none. No call is put down to a moment that hasn't yet come up.
+- A slip that's charged to the step, and added the old step, is put down to a change of step. Any
+  other call is put down to a moment that its burst had, and to plain bidding only if it had none.
+  No call is put down to a moment that hasn't yet come up.
 - A burst counts as heard twice just when it went back to its start after a shout had come out. Its
-  call is marked like any other, and gives nothing to record. Every other marked call gives its
-  moment and its loss, even if the trainee gave up.
-- A drill has a clock just while a call is due in an auction that started on the clock. It starts
-  as the call falls due, no move resets it while the call is due, and a rewound burst keeps none of
-  it. The call's time is rounded down to a tenth and stops at the limit, and it's slow just when
-  it's right and reached the table's "Slow from". Both go with the call to the record.
-- An unfinished call is marked once time's up, and not before. A right call is clean however late.
-- A call that's added to a pace's record is filed under that moment, which keeps its latest 20 in
-  order. The other moments and paces are left alone, as the other paces are by a clearing. The
-  counts are exact, the percentages are the nearest whole ones, and the weakest spots are just those
-  with the highest percentage, if that's above 0. The kinds where you hesitate most are found in the
-  same way from the slow calls, and a typical time is the middle one, or the longer of two.
+  call is marked like any other, but has no result to record. Every other marked call has one, with
+  its moment and what was lost, even if you gave up.
+- The clock runs only while a call is due, in an auction that started on the clock. It starts as the
+  call falls due, and only a restarted burst gets a fresh one. A call's time is rounded down to a
+  tenth and stops at the limit. It's slow just when it's right and reached the table's "Slow from".
+  Its result has its time, and whether it was slow.
+- An unfinished call is refused until time's up, and is marked if it's sent after that. A right call
+  is clean however late.
+- A call that's added to a pace's record is filed under its moment, which keeps its latest 20 in
+  order. The other moments and paces are left alone. Clearing a pace leaves the other paces alone.
+- A record's counts are exact, and its percentages are the nearest whole ones. Your weakest spots
+  are the kinds with the highest percentage of slips, if that's above 0, and where you hesitate most
+  is found in the same way from the slow calls. A typical time is the middle one of the clean timed
+  calls, or the longer of the two middle ones.
 - Trouble is as the rules above say. With no slow calls it's the percentage of slips, and it's never
   less than that.
-- The plan for an auction has twelve bursts, with at least two of each kind. The other four go in
-  proportion to the troubles, each plus one, by highest averages. So a kind with more trouble never
-  gets fewer, and the worst gets more than any kind whose trouble is under half of its own by a
-  point or more. A trainee's only weak spot gets six, from a trouble of 5 up, which is one slip or
-  two slow calls in 20. Equal troubles give three each.
-- A composed auction has as many bursts as its plan. Unless the composer gets to its hundredth
-  draft, it also has just the plan's number of each kind, with one moment at most to a burst. That
-  holds because each draft is checked as it's made, and thrown away if it fails.
-- On the page, `record_book.note` only gets what the drill gave it to record, at that drill's pace,
-  and `record_book.clear` only follows a yes in a dialog. Nothing writes to storage but those two,
-  choosing a pace, and turning the clock, "No prompts" or Voices on or off. An auction is only asked
-  for with a plan that was made as above, from what `record_book.at` gave for its pace. These rest
-  on Stet's model of a page, which is experimental.
+- The plan for an auction has twelve bursts, with at least two of each kind. The other four go one
+  at a time to the kind with the highest trouble plus one, divided by the extra bursts that it would
+  then have. So a kind with more trouble never gets fewer, and equal troubles give three each. The
+  worst kind gets more than another if its trouble is at least twice the other's plus two. Your only
+  weak spot gets six, from a trouble of 5 up, which is one slip or two slow calls in 20.
+- An auction that's composed from a plan has as many bursts as the plan. That it has the plan's
+  number of each kind, with one moment at most to a burst, is checked each time: a draft that fails
+  is thrown away. The hundredth draft would be used even if it failed.
+- The page only sends a record the result of a marked call, at its auction's pace. It only clears
+  one after a yes in a dialog. It writes to storage only for those two, and when you choose a pace
+  or turn the clock, "No prompts" or Voices on or off. It only asks for an auction with a plan that
+  was made as above, from that pace's record. These rest on Stet's model of a page, which is
+  experimental.
 
 ## What's only tested
 
@@ -185,12 +191,13 @@ in site/src/rules, and the last item's are in site/src/app.stet.
 - Reading a typed price, putting a shout or a ruling into words, and explaining a slip. A model
   listener follows composed auctions at every pace, from the words alone, and makes each mistake
   that an explanation can blame.
-- What joins the page to the rules: that the call which is marked is the one that was typed, that a
-  break rewinds the burst, and that the pace which is cleared is the one in the question.
-- That the page gives the drill the true time and the switch's setting, sends the fields when time's
-  up, and ignores the next second's keys and clicks. Also the score's count of slow calls, and what's
-  said of hesitating and of an even mix.
-- That the page gives the drill the setting of "No prompts", and then says just "Called.", moves on
+- What joins the page to the rules: that the auction which is played is composed from the plan, that
+  the call which is marked is the one that was typed, that a break restarts the burst, that a
+  correction waits for you, and that the pace which is cleared is the one in the question.
+- That the page gives the rules the true time and the clock's setting, sends the fields when time's
+  up, and ignores the next second's keys and clicks. Also the score's counts of slow calls and of
+  what was lost, and what's said of hesitating and of an even mix.
+- That the page gives the rules the setting of "No prompts", and then says just "Called.", moves on
   by itself and keeps the dots alike. Also that after a slip the board is in five short windows, and
   that the position is put where a screen reader should announce it. Nobody has tried a real one.
 - That each call on a first hearing is saved, and just once. A page test draws every kind of answer
