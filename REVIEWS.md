@@ -47,3 +47,52 @@ The first three use the "No prompts" ticket's auction, at Saturday with "No prom
    this device." That call was lost, and the timed one kept its time.
 6. **On a phone on its side, the briefing starts out of sight.** At 740 by 300, "Start the auction"
    leaves just the house in view. The opening and "Take bids" are below, and the auction waits.
+
+## 2027-01-09, at e010718
+
+**No bug found.** This review looked where the one above didn't, and that one's six cases still
+stand. Four more are under "For the owner". The first is the nearest thing to a bug.
+
+### What was tried
+
+All of it was on the built site, in Chromium.
+
+- 36 composed auctions, twelve in a row at each pace, with slips of every kind and with reloads. One
+  run began from a record that the paces shared, and all went past 20 calls of each kind. The score,
+  the chart's icons, each review's heading and true position, the cards' counts and the saved calls
+  matched a separate model. Each auction had the bursts that the cards had promised.
+- A minimized and frozen window during a timed call, a page that stalls past the limit with Enter
+  waiting, and a browser that's quit or killed after a sale.
+- Voices that never finish or aren't installed, and opening the house rules or leaving mid-shout.
+- Prices around 2^53 and at 2^63 - 1, 300 digits, a pasted price, undo, an input method that's still
+  composing at time's up, a call made with Tab and the arrows, and a call typed after clicking
+  elsewhere. Also text left in a field at a break, a reload, Leave or the sale.
+- Dark mode, forced colors, and where the time left and the board are in five windows at each pace.
+
+Not tried: a real phone, a screen reader, audible voices, or any browser but Chromium.
+
+### For the owner
+
+1. **A browser crash can lose half an auction's calls, without a word.** In a new profile, call all
+   twelve bursts at Hot market, kill Chromium 3 s after the sale, and open the page again. The record
+   had 6 of the 12 calls, in both of two tries. After a normal quit it had all 12. README.md says
+   that each call is saved as it's marked. This isn't counted as a bug, since `stet doc storage -v`
+   gives it as a limit of the browser's storage. Should calls outlast a crash, or README.md say that
+   the last minute's may not?
+2. **At Learner in a short window, the clock runs out of sight.** At 844 by 340, turn the clock on
+   and wait for a burst of two shouts. When its call falls due, the page stays on the bubbles. The
+   fields and the time left are below the window, and "Your call" is cut off or hidden. After 20 s a
+   lost price is recorded. The time left was hidden for 5 and 9 of the 12 calls in two auctions, and
+   it happens at 683 by 312 too, as on a laptop at 200%. README.md only promises to scroll back for a
+   call from memory. Should a timed call always show that it's due?
+3. **A missed request for a step is often explained as a missed bid.** From $807,000 with Dev in
+   fives, Effie says "Can we go in twos?" and then "Two more!". Someone who misses the request
+   rejects her bid as under the step, and calls 807 D 812. They're told "You were $2,000 under, as
+   if you'd missed a bid from Effie.", though they heard the bid, and their 812 shows the old step.
+   Of 38 prices that were lost by missing a request, 17 were explained as a missed bid, 1 as taking
+   the request for a bid, and none as missing it. The heading and the record do rightly say a change
+   of step. Should the explanation name this mistake?
+4. **With forced colors, as in Windows' high contrast, choices don't show.** Choose Saturday, and
+   its box looks like the other two. Type `845c`, and Carla's box under "With" looks like the other
+   five, so a wrong letter is easy to miss. The dots of marked calls are black on black in the dark
+   theme. Should the page support this mode?
