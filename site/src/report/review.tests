@@ -1,7 +1,10 @@
-import test_tabs { BrowserTab, css, role }
+import test_tabs { BrowserTab, css, open_tab, role, wait }
 import ../agent { Agent }
-import ../rules/samples { stepping_script }
-import ../trainee { ScriptedAgent, call, call_cleanly, rates, shares, take_bids }
+import ../rules/auction { Script }
+import ../rules/samples { at, says, stepping_script }
+import ../trainee {
+  ScriptedAgent, call, call_after, call_cleanly, rates, shares, start_at, take_bids,
+}
 
 with test_tabs, Agent = ScriptedAgent { script: stepping_script() }
 
@@ -70,4 +73,73 @@ test "only the latest change has an old step, in a correction and in its review"
 
   // The chart has the two requests and the rejected bid, and nothing in the last burst.
   expect tab.count(css(".marker")) == 3 and tab.count(css(".marker .situation-step_change")) == 2
+}
+
+test "a price that was counted in the old step is put down to the change of step" {
+  (tab, has_prompts) = (open_tab("/"), each(true, false))
+  if not has_prompts { tab.click("No prompts") }
+  start_at(tab, "Saturday")
+  call_cleanly(tab, 2)
+  call(tab, "857", "Anh", "862")
+  if has_prompts { tab.click("Carry on") }
+  for burst in 4..=5 { call_after(tab, burst, 0s) }
+  wait(2s)
+  expect verdict(tab) == [
+    "You lost the price after a change of step.",
+    "You were $6,000 over, as if the step were still $5,000. It's now $2,000.",
+  ]
+  expect rates(tab) == [
+    "Change of step: 33% 1 slip in 3 calls",
+    "Rejected bid: 0% 0 slips in 1 call",
+    "Plain bidding: 0% 0 slips in 1 call",
+  ]
+  expect shares(tab) == [6, 2, 2, 2]
+}
+
+test "a lost price is traced to the latest old step, and only if the whole call fits it" {
+  (burst, price, holder, ask, occasion, reason) = each(
+    (
+      2,
+      "845",
+      "Bruce",
+      "850",
+      "after a change of step",
+      "You were $2,000 under, as if the step were still $5,000. It's now $2,000.",
+    ),
+    (3, "857", "Anh", "859", "in plain bidding", "You were $6,000 over."),
+    (3, "857", "Finn", "862", "in plain bidding", "You were $6,000 over."),
+    (
+      5,
+      "856",
+      "Effie",
+      "858",
+      "after a change of step",
+      "You were $2,000 over, as if the step were still $2,000. It's now $1,000.",
+    ),
+    (5, "862", "Effie", "867", "in plain bidding", "You were $8,000 over."),
+  )
+  tab = take_bids()
+  call_cleanly(tab, burst - 1)
+  call(tab, price, holder, ask)
+  expect verdict(tab) == ["You lost the price {occasion}.", reason]
+}
+
+// In the old step, Anh's nod and Bruce's five come to the same price as her nod does in the new
+// one.
+const into_tens = Script {
+  opening: at(840_000, :carla, 5_000),
+  bursts: [[says(:dev, :request_step(10_000))], [says(:anh, :nod), says(:bruce, :raise(5_000))]],
+}
+
+test "a bidder who only holds it in the old step is put down to the change of step"
+    with Agent = ScriptedAgent { script: into_tens } {
+  tab = take_bids()
+  call(tab, "840", "Carla", "850")
+  call(tab, "850", "Bruce", "855")
+  expect verdict(tab) == [
+    "You lost the bidder after a change of step.",
+    "You called it as if the step were still $5,000. It's now $10,000.",
+  ]
+  tab.click("Carry on")
+  expect rates(tab) == ["Change of step: 50% 1 slip in 2 calls"]
 }
