@@ -97,6 +97,7 @@ test "each lapse of a trainee who reads the board is charged just once" (lapses:
 table Cry | offer: Offer {
   nod     | :nod
   too_low | :raise(500)
+  two     | :raise(2_000)
   jump    | :raise(60_000)
   ones    | :request_step(1_000)
   twos    | :request_step(2_000)
@@ -113,7 +114,26 @@ fn outcome_of(drill: Drill, attempt: Call?) -> Outcome? {
   trial.call(attempt, Clock.monotonic())
 }
 
-test "a call is put down to a change of step if it adds the old one, and else to its own burst" (
+// The call of someone who counts a whole burst in one step, and hears no request for another.
+fn call_in_step(burst: Burst, step: Int) -> Call {
+  var price: Int = burst.start.price, holder = burst.start.holder
+  for line in burst.lines {
+    added = match line.shout.offer {
+      :nod => step
+      :raise(by) => by
+      :full_price(amount) => amount - price
+      :request_step(_) => 0
+    }
+
+    if added >= step and line.shout.bidder != holder {
+      (price, holder) = (price + added, line.shout.bidder)
+    }
+  }
+
+  Call { price, holder, ask: price + step }
+}
+
+test "a call is put down to a change of step if it shows the old one, and else to its own burst" (
   bursts: List<List<(Bidder, Cry)>>,
 ) {
   var drill = Drill(auction_of(bursts), :saturday)
@@ -126,23 +146,32 @@ test "a call is put down to a change of step if it adds the old one, and else to
       }
     }
 
-    (own, price, holder) = (burst.situation(), burst.end.price, burst.end.holder)
-    rival: Bidder = if holder == :anh { :bruce } else { :anh }
+    (own, truth) = (burst.situation(), burst.end)
     expect outcome_of(drill, none) == Outcome { situation: own, loss: :price }
-    for added in [-1_000, 0, 1_000, 2_000, 3_000, 5_000] {
-      ask = price + added
-      expect outcome_of(drill, Call { price, holder, ask }) == Outcome {
-        situation: if added == old_step { Situation.step_change } else { own },
-        loss: if added == step { none } else { some(:step) },
-      }
+    in_old_step = old_step.map(it => call_in_step(burst, it))
+    counted = [1_000, 2_000, 5_000].filter_map(it => call_in_step(burst, it).price)
+    for price in counted + [truth.price, truth.price + 500] {
+      for holder in Bidder.all {
+        for added in [-1_000, 0, 1_000, 2_000, 3_000, 5_000] {
+          call = Call { price, holder, ask: price + added }
+          loss: Loss? = if price != truth.price {
+            :price
+          } else if holder != truth.holder {
+            :bidder
+          } else if added != step {
+            :step
+          } else {
+            none
+          }
 
-      expect outcome_of(drill, Call { price, holder: rival, ask })
-        == Outcome { situation: own, loss: :bidder }
-      expect outcome_of(drill, Call { price: price + 500, holder, ask: ask + 500 })
-        == Outcome { situation: own, loss: :price }
+          shows_old_step = call == in_old_step or (loss == :step and added == old_step)
+          expect outcome_of(drill, call)
+            == Outcome { situation: if shows_old_step { :step_change } else { own }, loss }
+        }
+      }
     }
 
-    _ = drill.call(call_of(burst.end), Clock.monotonic())
+    _ = drill.call(call_of(truth), Clock.monotonic())
   }
 }
 

@@ -1,5 +1,5 @@
 import ./auction { Auction }
-import ./bidding { Bidder }
+import ./bidding { Bidder, Dollars }
 import ./composer { compose }
 import ./listener { Listener }
 import ./mix { mix_for }
@@ -167,5 +167,44 @@ test "what's said of a wrong bidder is true of the burst" (seed: Int, pace: Pace
       if explanation.contains("was outbid") { expect theirs.any(Line.is_accepted) }
       if explanation.contains("'s bid was") { expect theirs.any(Line.is_rejected) }
     }
+  }
+}
+
+// The call of someone who goes by the crowd's words, but keeps to this step whatever is asked for.
+fn call_in_step(burst: Burst, step: Int) -> Call {
+  var listener = Listener { price: burst.start.price, holder: burst.start.holder.label, step }
+  for line in burst.lines {
+    listener.hear("{line.shout.bidder.label} {words_of(line)}")
+    listener.step = step
+  }
+
+  holder = Bidder.all.first_where(it => it.label == listener.holder)
+  Call { price: listener.price, holder, ask: listener.price + step }
+}
+
+// How the explanation of a lost price or bidder begins.
+fn lead_of(mark: Mark) -> Text {
+  over_by = (mark.attempt?.price else panic("no price")) - mark.burst.end.price
+  if over_by == 0 { return "You called it" }
+  "You were ${over_by.abs().with_commas()} {if over_by > 0 { "over" } else { "under" }},"
+}
+
+test "whoever loses the price or the bidder by going back to the old step is told so" (
+  seed: Int,
+  pace: Pace,
+) {
+  var old_step: Dollars? = none
+  for burst in composed_bursts(seed, pace) {
+    if burst.end.step != burst.start.step {
+      old_step = burst.start.step
+      continue
+    }
+
+    step = old_step else continue
+    mark = Mark { burst, attempt: call_in_step(burst, step), old_step }
+    if mark.loss() == :step { continue }
+    expect explain(mark)
+      == "{lead_of(mark)} as if the step were still ${step.with_commas()}. "
+        + "It's now ${burst.end.step.with_commas()}."
   }
 }
