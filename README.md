@@ -51,6 +51,12 @@ The brief leaves these open, so they were decided here or by the owner's tickets
   bursts ago that was. A slip that's charged to the step, and added exactly the old step, is put
   down to a change of step alone, whatever its burst had. Its correction and its review name both
   steps. The chart's icons show what came up in each burst.
+- A call is in the old step if its price, holder and next bid are all exactly what comes of
+  following the burst from its true starting price and holder, with the old step in force throughout
+  and any request ignored. That slip is put down to a change of step alone too, and is still charged
+  to the first thing that's wrong. A lost price or bidder is explained "as if the step were still"
+  the old one. A call that only partly fits isn't traced to the old step, and nor is a lost price or
+  bidder that was saved before this rule.
 - Any other call is put down to the moment in its own burst. Landing exactly on a hundred thousand
   counts as crossing it, and asking for one doesn't. A burst is composed with one moment at most.
   If it ever had more, a change of step would count first, and then a rejected bid.
@@ -149,9 +155,9 @@ The claims are in site/src/rules, and the last item's are in site/src/app.stet.
   result to record, with prompts or without. The same keys may not fill in the same call: see the
   late key in REVIEWS.md.
 - A burst is found to have a change of step, a rejected bid or a crossing just when it had one.
-- A slip that's charged to the step, and added the old step, is put down to a change of step. Any
-  other call is put down to a moment that its burst had, and to plain bidding only if it had none.
-  No call is put down to a moment that hasn't yet come up.
+- A slip that's in the old step, or is charged to the step and added the old one, is put down to a
+  change of step. Any other call is put down to a moment that its burst had, and to plain bidding
+  only if it had none. No call is put down to a moment that hasn't yet come up.
 - A burst counts as heard twice just when it went back to its start after a shout had come out. Its
   call is marked like any other, but has no result to record. Every other marked call has one, with
   its moment and what was lost, even if you gave up.

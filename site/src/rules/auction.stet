@@ -59,6 +59,20 @@ pub fn Burst.hear(edit self, shout: Shout) {
   @end = @end.after(shout)
 }
 
+// The same bids from the same price and holder, ruled on in this step throughout.
+pub fn Burst.in_step(self, step: Dollars) -> Burst {
+  claim result.start == Position { price: @start.price, holder: @start.holder, step }
+  claim shouts_of(result.lines) == shouts_of(@lines).filter(it => it.offer is not :request_step(_))
+  claim result.end.step == step
+
+  var burst = Burst(Position { ..@start, step })
+  for line in @lines {
+    if line.shout.offer is not :request_step(_) { burst.hear(line.shout) }
+  }
+
+  burst
+}
+
 // The moments at which an auctioneer tends to slip, and plain bidding to compare them with.
 pub type Situation = step_change | rejection | crossing | plain
 pub Situation is Json

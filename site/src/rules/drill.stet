@@ -42,24 +42,32 @@ pub fn Mark.is_slow(self) -> Bool {
   not @is_slip() and @timing?.is_long() == true
 }
 
-// Whether the call lost the step by adding the old one.
+// Whether the call is a slip that shows the old step. A lost step does if it added the old one, and
+// a lost price or bidder if the whole call is what the burst comes to in the old step.
 pub fn Mark.has_old_step(self) -> Bool {
-  @loss() == :step and @attempt?.ask is some(ask) and ask - @burst.end.price == @old_step
+  step = @old_step else return false
+  match @loss() {
+    none => false
+    some(:step) => @attempt?.ask is some(ask) and ask - @burst.end.price == step
+    some(:price | :bidder) => charge(@burst.in_step(step).end, @attempt) is none
+  }
+}
+
+// The call has this position's price and holder, and asks for this much more.
+spec fn goes_on_from(attempt: Call?, position: Position, step: Int) -> Bool {
+  attempt is some(call)
+    and call.price == position.price
+    and call.holder == position.holder
+    and call.ask == position.price + step
 }
 
 // What the call is put down to, both in the record and in what the trainee is told.
 pub fn Mark.situation(self) -> Situation {
+  spec shows_old_step = @old_step is some(step)
+    and (goes_on_from(@attempt, @burst.end, step)
+      or goes_on_from(@attempt, @burst.in_step(step).end, step))
   claim result
-    == if @attempt is some(call)
-        and call.price == @burst.end.price
-        and call.holder == @burst.end.holder
-        and call.ask != @burst.end.price + @burst.end.step
-        and @old_step is some(step)
-        and call.ask == @burst.end.price + step {
-          :step_change
-        } else {
-          @burst.situation()
-        }
+    == if shows_old_step and not is_right(self) { :step_change } else { @burst.situation() }
 
   if @has_old_step() { :step_change } else { @burst.situation() }
 }

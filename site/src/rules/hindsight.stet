@@ -15,16 +15,25 @@ pub fn explain(mark: Mark) -> Text {
   call = mark.attempt else return "You lost your place in the burst."
   match mark.loss() {
     none => "A clean call."
-    some(:price) => explain_price(mark.burst, call)
-    some(:bidder) => explain_bidder(mark.burst, call)
+    some(:price) => explain_price(mark, call)
+    some(:bidder) => explain_bidder(mark, call)
     some(:step) => explain_step(mark, call)
   }
 }
 
-fn explain_price(burst: Burst, call: Call) -> Text {
+// What follows "as if", when a price or a bidder was lost to the old step.
+fn old_step_words(mark: Mark) -> Text? {
+  if not mark.has_old_step() or mark.burst.lines.any(Line.changes_step) { return none }
+  (was, now) = (in_figures(try mark.old_step), in_figures(mark.burst.end.step))
+  "the step were still {was}. It's now {now}."
+}
+
+fn explain_price(mark: Mark, call: Call) -> Text {
+  burst = mark.burst
   price = call.price else return "You hadn't typed a price that could be read."
   over_by = price - burst.end.price
   distance = "You were {in_figures(over_by.abs())} {if over_by > 0 { "over" } else { "under" }}"
+  if old_step_words(mark) is some(words) { return "{distance}, as if {words}" }
   if over_by % hundred_thousand == 0 { return "{distance}, in the wrong hundred thousand." }
 
   // Several mistakes may give this price, and the holder that was called can tell them apart.
@@ -61,7 +70,9 @@ fn mistaking(burst: Burst, mistaken: Size) -> Mistake {
   Mistake { line: burst.lines[mistaken], price, holder }
 }
 
-fn explain_bidder(burst: Burst, call: Call) -> Text {
+fn explain_bidder(mark: Mark, call: Call) -> Text {
+  if old_step_words(mark) is some(words) { return "You called it as if {words}" }
+  burst = mark.burst
   holder = burst.end.holder.label
   picked = call.holder else return "You hadn't picked a bidder, and it's with {holder}."
   named = picked.label
