@@ -143,3 +143,32 @@ test "a bidder who only holds it in the old step is put down to the change of st
   tab.click("Carry on")
   expect rates(tab) == ["Change of step: 50% 1 slip in 2 calls"]
 }
+
+test "a missed request for a step is told apart from one that was taken for a bid" {
+  (ask, reason) = each(
+    ("855", "as if you'd missed Bruce's request for a step. It went from $2,000 to $1,000."),
+    ("854", "as if Bruce's request for a step had been a bid."),
+  )
+  tab = take_bids()
+  call_cleanly(tab, 3)
+  call(tab, "853", "Carla", ask)
+  expect verdict(tab)
+    == ["You lost the price after a change of step.", "You were $1,000 over, {reason}"]
+}
+
+const into_twos = Script {
+  opening: at(807_000, :dev, 5_000),
+  bursts: [[says(:effie, :request_step(2_000)), says(:effie, :raise(2_000))]],
+}
+
+test "a missed request for a step is told apart from a missed bid"
+    with Agent = ScriptedAgent { script: into_twos } {
+  (ask, reason) = each(
+    ("812", "as if you'd missed Effie's request for a step. It went from $5,000 to $2,000."),
+    ("809", "as if you'd missed a bid from Effie."),
+  )
+  tab = take_bids()
+  call(tab, "807", "Dev", ask)
+  expect verdict(tab)
+    == ["You lost the price after a change of step.", "You were $2,000 under, {reason}"]
+}

@@ -97,6 +97,17 @@ test "someone who bid, and then asked for a step, was outbid" {
   expect explain(mark) == "Dev was outbid, and it's with Finn."
 }
 
+test "a bidder who was lost by missing a request is explained by the one that changed the step" {
+  var burst = Burst(at(840_000, :carla, 5_000))
+  burst.hear(says(:dev, :request_step(10_000)))
+  burst.hear(says(:anh, :nod))
+  burst.hear(says(:finn, :request_step(10_000)))
+  burst.hear(says(:bruce, :raise(5_000)))
+  attempt = Call { price: 850_000, holder: :bruce, ask: 855_000 }
+  expect explain(Mark { burst, attempt, old_step: 5_000 })
+    == "You called it as if you'd missed Dev's request for a step. It went from $5,000 to $10,000."
+}
+
 // The call of someone who goes by the crowd's words, and is right about every shout but one. They
 // miss it if it was accepted, and otherwise take it as a bid.
 fn call_with_mistake(burst: Burst, mistaken: Int) -> Call {
