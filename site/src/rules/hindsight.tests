@@ -200,22 +200,24 @@ fn lead_of(mark: Mark) -> Text {
   "You were ${over_by.abs().with_commas()} {if over_by > 0 { "over" } else { "under" }},"
 }
 
-test "whoever loses the price or the bidder by going back to the old step is told so" (
+test "whoever loses the price or the bidder to the old step is told so, and of a missed request" (
   seed: Int,
   pace: Pace,
 ) {
   var old_step: Dollars? = none
   for burst in composed_bursts(seed, pace) {
-    if burst.end.step != burst.start.step {
-      old_step = burst.start.step
-      continue
-    }
-
+    request = burst.lines.first_where(line => line.shout.offer is :request_step(_))
+    if request is not none { old_step = burst.start.step }
     step = old_step else continue
     mark = Mark { burst, attempt: call_in_step(burst, step), old_step }
     if mark.loss() == :step { continue }
-    expect explain(mark)
-      == "{lead_of(mark)} as if the step were still ${step.with_commas()}. "
-        + "It's now ${burst.end.step.with_commas()}."
+    (was, now) = ("${step.with_commas()}", "${burst.end.step.with_commas()}")
+    mistake = if request?.shout.bidder is some(asker) {
+      "you'd missed {asker.label}'s request for a step. It went from {was} to {now}."
+    } else {
+      "the step were still {was}. It's now {now}."
+    }
+
+    expect explain(mark) == "{lead_of(mark)} as if {mistake}"
   }
 }
