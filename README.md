@@ -55,8 +55,8 @@ The brief leaves these open, so they were decided here or by the owner's tickets
   following the burst from its true starting price and holder, with the old step in force throughout
   and any request ignored. That slip is put down to a change of step alone too, and is still charged
   to the first thing that's wrong. A lost price or bidder is explained "as if the step were still"
-  the old one. A call that only partly fits isn't traced to the old step, and nor is a lost price or
-  bidder that was saved before this rule.
+  the old one, or as a missed request in the burst that changed the step. A call that only partly
+  fits isn't traced to the old step, and calls that are already saved stay as they are.
 - Any other call is put down to the moment in its own burst. Landing exactly on a hundred thousand
   counts as crossing it, and asking for one doesn't. A burst is composed with one moment at most.
   If it ever had more, a change of step would count first, and then a rejected bid.

@@ -23,9 +23,13 @@ pub fn explain(mark: Mark) -> Text {
 
 // What follows "as if", when a price or a bidder was lost to the old step.
 fn old_step_words(mark: Mark) -> Text? {
-  if not mark.has_old_step() or mark.burst.lines.any(Line.changes_step) { return none }
+  if not mark.has_old_step() { return none }
   (was, now) = (in_figures(try mark.old_step), in_figures(mark.burst.end.step))
-  "the step were still {was}. It's now {now}."
+  if mark.burst.lines.last_where(Line.changes_step) is some(request) {
+    "you'd missed {request.shout.bidder.label}'s request for a step. It went from {was} to {now}."
+  } else {
+    "the step were still {was}. It's now {now}."
+  }
 }
 
 fn explain_price(mark: Mark, call: Call) -> Text {
