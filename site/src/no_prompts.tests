@@ -5,8 +5,8 @@ import ./rules/pace { Pace }
 import ./rules/record { Outcome }
 import ./rules/samples { stepping_script }
 import ./trainee {
-  Break, ScriptedAgent, board, call, call_after, call_cleanly, has_empty_fields, interrupt, listen,
-  press_keys, rates, recorded, shares, shouts, start_at, take_bids, time_left,
+  Break, ScriptedAgent, board, call, call_after, call_cleanly, has_empty_fields, hear_first_shout,
+  interrupt, listen, press_keys, rates, recorded, shares, shouts, start_at, take_bids, time_left,
 }
 
 with test_tabs, Agent = ScriptedAgent { script: stepping_script() }
@@ -125,6 +125,20 @@ test "time's up is told, and keys that come just after it don't get into the nex
   wait(900ms)
   expect said(tab) == ["Eyes on the crowd…"] and board(tab) == shown and has_empty_fields(tab)
   expect recorded(tab) == [outcome] and tab.texts(role(:alert)) == []
+}
+
+test "a key that's too late for one call doesn't get into the next" {
+  tab = take_unprompted_bids(is_timed: true)
+  listen(tab)
+  press_keys(tab, "845b84")
+  wait(10s + each(1100ms, 2s))
+  for key in ["7", "enter"] { tab.press(key) }
+  hear_first_shout(tab)
+  expect has_empty_fields(tab) and tab.count(css("form .danger")) == 0
+  listen(tab)
+  press_keys(tab, "847d849")
+  tab.press("enter")
+  expect recorded(tab).map(it => it.loss) == [some(:step), none]
 }
 
 // Resumes, and expects the board to keep this position until a shout comes, this long after.

@@ -44,6 +44,11 @@ pub fn listen(tab: BrowserTab) {
   expect becomes_true(20s, () => not tab.is_disabled("Call it"))
 }
 
+// Waits until the burst's first shout has come out.
+pub fn hear_first_shout(tab: BrowserTab) {
+  expect becomes_true(5s, () => not shouts(tab).is_empty())
+}
+
 // Waits for the burst to end, and calls it.
 pub fn call(tab: BrowserTab, price: Str, holder: Str, ask: Str) {
   listen(tab)

@@ -1,6 +1,10 @@
-import test_tabs { BrowserTab, css }
+import test_tabs { BrowserTab, css, wait }
 import ../agent { Agent }
-import ../trainee { Break, SampleAgent, interrupt, listen, press_keys, take_bids }
+import ../rules/samples { stepping_script }
+import ../trainee {
+  Break, SampleAgent, ScriptedAgent, call, has_empty_fields, hear_first_shout, interrupt, listen,
+  press_keys, take_bids,
+}
 import ../voices { FakeVoices, Voices }
 
 with test_tabs, Agent = SampleAgent {}, Voices = FakeVoices {}
@@ -72,4 +76,18 @@ test "the next bid can be typed straight from the paddles" {
   for key in ["tab", "right", "right"] { tab.press(key) }
   press_keys(tab, "890")
   expect tab.texts(css("form small b")) == ["$880,000", "$890,000"] and tab.is_checked("Carla")
+}
+
+test "keys that stray into a verdict are gone by the first shout, and those after it are kept"
+    with Agent = ScriptedAgent { script: stepping_script() } {
+  tab = take_bids()
+  call(tab, "845", "Bruce", "847")
+  wait(200ms)
+  press_keys(tab, "7c")
+  hear_first_shout(tab)
+  expect has_empty_fields(tab)
+  press_keys(tab, "847d849")
+  listen(tab)
+  tab.press("enter")
+  expect tab.is_visible("Clean call. $847,000 with Dev.")
 }
