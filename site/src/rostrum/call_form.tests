@@ -1,9 +1,10 @@
-import test_tabs { BrowserTab, css, wait }
+import test_tabs { BrowserTab, becomes_true, css, open_tab, wait }
 import ../agent { Agent }
+import ../rules/pace { Pace }
 import ../rules/samples { stepping_script }
 import ../trainee {
   Break, SampleAgent, ScriptedAgent, call, has_empty_fields, hear_first_shout, interrupt, listen,
-  press_keys, take_bids,
+  press_keys, start_at, take_bids,
 }
 import ../voices { FakeVoices, Voices }
 
@@ -90,4 +91,56 @@ test "keys that stray into a verdict are gone by the first shout, and those afte
   listen(tab)
   tab.press("enter")
   expect tab.is_visible("Clean call. $847,000 with Dev.")
+}
+
+// What may be done to the form before a burst's first shout.
+type Stray = half_call | whole_call | next_field | lawn | paste
+
+fn stray(tab: BrowserTab, kind: Stray) {
+  match kind {
+    :half_call => press_keys(tab, "7c")
+    :whole_call => {
+      press_keys(tab, "845c850")
+      tab.press("enter")
+    }
+    :next_field => tab.click("Looking for")
+    :lawn => tab.click("Effie, on the lawn")
+    :paste => tab.paste("Looking for", "850")
+  }
+}
+
+// Strays at the last moment before the first shout, and then types a call from that shout on.
+fn expect_fresh_form(tab: BrowserTab, kind: Stray, keys: Str) {
+  expect becomes_true(5s, () => tab.is_visible("Eyes on the crowd…"))
+  wait(990ms)
+  stray(tab, kind)
+  wait(10ms)
+  expect tab.count(css(".bubble")) == 1
+  expect has_empty_fields(tab) and tab.count(css("form .danger, [aria-invalid=true]")) == 0
+  press_keys(tab, keys)
+  listen(tab)
+  expect [tab.value("I have"), tab.value("Looking for")] == [keys[..3], keys[4..]]
+}
+
+test "however a burst begins, its first shout finds the form empty, and later keys are kept"
+    with Agent = ScriptedAgent { script: stepping_script() } {
+  set_time_limit(120s)
+  (tab, kind, pace) = (open_tab("/"), each(Stray.all), each(Pace.all))
+  (is_timed, wants_no_prompts) = (each(false, true), each(false, true))
+  if is_timed { tab.click("On the clock") }
+  if wants_no_prompts { tab.click("No prompts") }
+  start_at(tab, pace.label)
+
+  // The bursts follow the briefing, a clean call, a slip, time's up if it's timed, and a break.
+  expect_fresh_form(tab, kind, "845b847")
+  tab.press("enter")
+  expect_fresh_form(tab, kind, "847e849")
+  tab.press("enter")
+  if pace == :learner or not wants_no_prompts { tab.click("Carry on") }
+  expect_fresh_form(tab, kind, "851a853")
+  if not is_timed { tab.press("enter") }
+  expect becomes_true(20s, () => tab.is_disabled("Call it"))
+  expect_fresh_form(tab, kind, "852c853")
+  for _ in 0..2 { tab.press("escape") }
+  expect_fresh_form(tab, kind, "852c853")
 }
