@@ -46,6 +46,8 @@ The brief leaves these open, so they were decided here or by the owner's tickets
 - A request for a new step is always granted, and isn't a bid.
 - A wrong call is one slip, charged to the first of price, bidder and step that's wrong. Giving up
   loses the price. A call that's blank or can't be read isn't marked, unless its time is up.
+- At every burst's first shout the fields are emptied, with nobody picked and nothing flagged, and
+  the next digit goes into "I have". What's typed from then on is kept.
 - A comma or a space in a price has to set off thousands, so `842,5` can't be read.
 - The old step is the one that stood just before the auction's latest change of step, however many
   bursts ago that was. A slip that's charged to the step, and added exactly the old step, is put
@@ -152,8 +154,7 @@ The claims are in site/src/rules, and the last item's are in site/src/app.stet.
   as it started. Its board is then blank, except after a slip, and from the briefing or a break
   until the next shout. With prompts every slip gets a correction, and without them none does.
 - The same price, holder and next bid, sent in the same time, are marked alike and give the same
-  result to record, with prompts or without. The same keys may not fill in the same call: see the
-  late key in REVIEWS.md.
+  result to record, with prompts or without.
 - A burst is found to have a change of step, a rejected bid or a crossing just when it had one.
 - A slip that's in the old step, or is charged to the step and added the old one, is put down to a
   change of step. Any other call is put down to a moment that its burst had, and to plain bidding
@@ -206,6 +207,7 @@ The claims are in site/src/rules, and the last item's are in site/src/app.stet.
 - That the page gives the rules the setting of "No prompts", and then says just "Called.", moves on
   by itself and keeps the dots alike. Also that after a slip the board is in five short windows, and
   that the position is put where a screen reader should announce it. Nobody has tried a real one.
+- That a burst's first shout finds the form empty, at every pace and setting, however it began.
 - That each call on a first hearing is saved, and just once. A page test draws every kind of answer
   and the place of each break, and reads what's saved after each call.
 - That record_book.stet reads and writes the right record, starting from one that the paces shared,

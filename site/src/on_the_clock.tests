@@ -6,8 +6,8 @@ import ./rules/pace { Pace }
 import ./rules/record { Outcome }
 import ./rules/samples { stepping_script }
 import ./trainee {
-  Break, ScriptedAgent, board, call_after, has_empty_fields, interrupt, listen, press_keys,
-  recorded, shouts, start_at, take_bids, take_timed_bids, time_left,
+  Break, ScriptedAgent, board, call_after, has_empty_fields, hear_first_shout, interrupt, listen,
+  press_keys, recorded, shouts, start_at, take_bids, take_timed_bids, time_left,
 }
 
 with test_tabs, Agent = ScriptedAgent { script: stepping_script() }
@@ -136,6 +136,7 @@ test "when time's up the fields are marked as they stand, and only what's in the
 
 test "a right call that's never sent is clean and slow, and its review says that time ran out" {
   tab = take_timed_bids()
+  hear_first_shout(tab)
   press_keys(tab, "845b847")
   run_out_on(tab, "")
   expect tab.texts(css(".prompt span"))
@@ -234,6 +235,9 @@ test "leaving marks nothing, and nothing of the clock is carried into the next a
   tab.click("Leave")
   start_at(tab, "Saturday")
   press_keys(tab, "845")
+  expect tab.value("I have") == "845"
+  hear_first_shout(tab)
+  press_keys(tab, "845")
   listen(tab)
   wait(9900ms)
   expect marked(tab) == 0 and recorded(tab).size == calls and tab.value("I have") == "845"
@@ -310,7 +314,11 @@ test "the time left is in a phone's window, just above the price" {
 test "a call that's sent as time runs out is marked once, and is clean, in each of two tabs" {
   tab = take_timed_bids()
   other = take_bids()
-  for player in [tab, other] { press_keys(player, "845b847") }
+  for player in [tab, other] {
+    hear_first_shout(player)
+    press_keys(player, "845b847")
+  }
+
   listen(tab)
   wait(each(9999ms, 10s, 10_001ms))
   tab.press("enter")

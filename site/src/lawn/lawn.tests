@@ -150,3 +150,14 @@ test "without prompts, the board is in the window from a slip until the next bur
   expect is_in_window(tab, css(".board"), height) and is_in_window(tab, css(".prompt"), height)
   expect_burst_in_window(tab, height, has_slipped: true)
 }
+
+test "a first shout is in the window, though it takes the focus back to the price"
+    with test_tabs, Agent = SampleAgent {} {
+  set_time_limit(120s)
+  tab = take_bids()
+  tab.resize(844, 340)
+  tab.click("Looking for")
+  wait(1s)
+  expect shouts(tab) == ["Bruce Yes!"] and tab.is_focused("I have")
+  expect is_in_window(tab, css(".bubble"), 340)
+}

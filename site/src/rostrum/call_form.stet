@@ -23,6 +23,15 @@ task clear_at_a_stop {
   clear()
 }
 
+// Whatever came before a burst's first shout can't be part of its call. A digit goes to the price
+// from anywhere but the next bid's field, so that's the only place that the focus has to leave.
+task clear_at_first_shout {
+  run while session.current?.stage == :listening(1)
+
+  clear()
+  if Window.find("#ask", "id") is [(_, true)] { Window.focus("price") }
+}
+
 pub fn pick(bidder: Bidder) {
   @holder = bidder
   Window.focus(if read_price(@price_text) is none { "price" } else { "ask" })

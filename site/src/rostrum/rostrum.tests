@@ -2,7 +2,9 @@ import test_tabs { css, open_tab, wait }
 import ../agent { Agent }
 import ../rules/auction { Script }
 import ../rules/samples { at, says }
-import ../trainee { SampleAgent, ScriptedAgent, board, call, listen, shouts, take_bids }
+import ../trainee {
+  SampleAgent, ScriptedAgent, board, call, hear_first_shout, listen, shouts, take_bids,
+}
 
 with test_tabs, Agent = SampleAgent {}
 
@@ -105,6 +107,7 @@ test "a call without a next bid isn't marked or recorded" {
 
 test "Enter during a burst doesn't send a call or lose what's typed" {
   tab = take_bids()
+  hear_first_shout(tab)
   for key in ["8", "7", "0", "b", "8", "8", "0", "enter"] { tab.press(key) }
   listen(tab)
   expect tab.value("I have") == "870" and tab.is_visible("Your call. Where does it stand?")
