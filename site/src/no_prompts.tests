@@ -218,6 +218,46 @@ test "a break just after a slip stops the auction, which then goes on by itself"
   expect board(tab) == after_first
 }
 
+fn notice(tab: BrowserTab) -> List<Text> { tab.texts(css(".notice :is(h2, p)")) }
+
+const go_on = "The auction will go on from the position on the board."
+const timed_out: List<Text> = ["Paused", "Time ran out.", go_on]
+
+test "time running out on an empty form is recorded, and then pauses the auction" {
+  tab = take_unprompted_bids(is_timed: true)
+  wait(5m)
+  lost = Outcome { situation: :step_change, loss: :price, tenths: 100 }
+  expect recorded(tab) == [lost]
+  expect notice(tab) == timed_out and board(tab) == after_first and tab.is_focused("Resume")
+  tab.click("Resume")
+  call(tab, "847", "Dev", "849")
+  expect said(tab) == ["Called."]
+  expect recorded(tab) == [lost, Outcome { situation: :rejection, loss: none, tenths: 0 }]
+  tab.press("escape")
+  expect notice(tab) == ["Paused", go_on]
+}
+
+test "one key is enough for the auction to go on, until the next call's time is up" {
+  tab = take_unprompted_bids(is_timed: true)
+  listen(tab)
+  tab.press("8")
+  wait(10s)
+  expect said(tab) == ["Called.", "Time ran out."]
+  wait(5m)
+  expect recorded(tab).map(it => it.loss) == [some(:price), some(:price)]
+  expect notice(tab) == timed_out and board(tab) == after_second
+}
+
+test "the last burst pauses too, and the sale follows Resume" {
+  tab = take_unprompted_bids(is_timed: true)
+  call_cleanly(tab, 4)
+  wait(5m)
+  expect notice(tab) == timed_out and recorded(tab).size == 5
+  tab.click("Resume")
+  wait(1400ms)
+  expect tab.is_visible("Sold to Effie for $854,000.") and recorded(tab).size == 5
+}
+
 // What's saved after a first call that's typed like this, and sent this long after it's due.
 fn saved_after(keys: Str, time: Duration, wants_no_prompts: Bool) -> List<Outcome> {
   tab = open_tab("/", browser: if wants_no_prompts { "without" } else { "with" })
