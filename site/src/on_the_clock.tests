@@ -6,8 +6,8 @@ import ./rules/pace { Pace }
 import ./rules/record { Outcome }
 import ./rules/samples { stepping_script }
 import ./trainee {
-  Break, ScriptedAgent, board, call_after, has_empty_fields, hear_first_shout, interrupt, listen,
-  press_keys, recorded, shouts, start_at, take_bids, take_timed_bids, time_left,
+  Break, ScriptedAgent, board, call_after, call_cleanly, has_empty_fields, hear_first_shout,
+  interrupt, listen, press_keys, recorded, shouts, start_at, take_bids, take_timed_bids, time_left,
 }
 
 with test_tabs, Agent = ScriptedAgent { script: stepping_script() }
@@ -325,4 +325,31 @@ test "a call that's sent as time runs out is marked once, and is clean, in each 
   wait(2s)
   expect marked(tab) == 1 and marked(other) == 1
   expect recorded(tab).map(it => it.is_slow) == [true, true]
+}
+
+// What's in the form as the trainee walks away from stepping_script's second burst.
+type Leftover = nothing | digit | bidder | next_bid | right_call
+
+test "whoever walks away is charged with one untouched call at most, and the auction then waits" {
+  set_time_limit(120s)
+  (pace, wants_no_prompts, leftover) = (each(Pace.all), each(false, true), each(Leftover.all))
+  tab = open_tab("/")
+  tab.click("On the clock")
+  if wants_no_prompts { tab.click("No prompts") }
+  start_at(tab, pace.label)
+  call_cleanly(tab, 1)
+  hear_first_shout(tab)
+  match leftover {
+    :nothing => {}
+    :digit => tab.press("8")
+    :bidder => tab.press("d")
+    :next_bid => tab.type("Looking for", "8")
+    :right_call => press_keys(tab, "847d849")
+  }
+
+  wait(5m)
+  has_prompts = pace == :learner or not wants_no_prompts
+  goes_on = leftover == :right_call or (leftover != :nothing and not has_prompts)
+  expect recorded(tab, pace: pace).size == if goes_on { 3 } else { 2 }
+  expect tab.is_focused(if has_prompts { "Carry on" } else { "Resume" })
 }
