@@ -113,6 +113,9 @@ dots, they give way to these.
 - After every call, even a slip or giving up, the page says "Called.", without the call's figures or
   its time. It adds "Time ran out." and the note on hearing a burst twice, where those apply. There's
   no correction, and the auction moves on 1.4 seconds later.
+- When time runs out with both fields empty and nobody picked, the call is marked and recorded as
+  usual, and the auction then pauses at once, even after its last burst. The pause notice adds "Time
+  ran out.", and for a second neither Enter nor space presses Resume.
 - The dots show only how far the auction has got, to a screen reader too.
 - The time left still shows, and so does everything that comes after the sale.
 
@@ -207,6 +210,7 @@ The claims are in site/src/rules, and the last item's are in site/src/app.stet.
 - That the page gives the rules the setting of "No prompts", and then says just "Called.", moves on
   by itself and keeps the dots alike. Also that after a slip the board is in five short windows, and
   that the position is put where a screen reader should announce it. Nobody has tried a real one.
+- That a timed auction which is left alone stops after one call with an empty form, at every pace.
 - That a burst's first shout finds the form empty, at every pace and setting, however it began.
 - That each call on a first hearing is saved, and just once. A page test draws every kind of answer
   and the place of each break, and reads what's saved after each call.

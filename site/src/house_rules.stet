@@ -52,7 +52,8 @@ pub view HouseRules(on.close) {
     <p>
       "With “No prompts” on, at Saturday and Hot market, the page just says “Called.” and moves on, "
       "and you see how you did after the sale. "
-      "The board stays blank between bursts, except after a break or a slip."
+      "The board stays blank between bursts, except after a break or a slip. "
+      "If time runs out with nothing typed or picked, the auction pauses."
     </p>
     <footer><button class="primary" on.click={on.close()}>"Got it"</button></footer>
   </dialog.Dialog>

@@ -258,6 +258,19 @@ test "the last burst pauses too, and the sale follows Resume" {
   expect tab.is_visible("Sold to Effie for $854,000.") and recorded(tab).size == 5
 }
 
+test "a key doesn't press Resume until just a second after time's up" {
+  (tab, key) = (take_unprompted_bids(is_timed: true), each("enter", "space"))
+  listen(tab)
+  wait(10s)
+  expect notice(tab) == timed_out
+  wait(990ms)
+  tab.press(key)
+  expect notice(tab) == timed_out
+  wait(10ms)
+  tab.press(key)
+  expect notice(tab) == [] and recorded(tab).size == 1
+}
+
 // What's saved after a first call that's typed like this, and sent this long after it's due.
 fn saved_after(keys: Str, time: Duration, wants_no_prompts: Bool) -> List<Outcome> {
   tab = open_tab("/", browser: if wants_no_prompts { "without" } else { "with" })

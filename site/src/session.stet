@@ -16,12 +16,15 @@ const verdict_time = 1400ms
 const settling_time = 1s
 const time_per_letter = 20ms
 
+pub type PauseCause = trainee | time_ran_out
+
 pub var current: Drill? = none
-pub var is_paused = false
+pub var pause_cause: PauseCause? = none
 pub var tenths_left: Tenths? = none
 pub var lot = Lot.all[Random.below(Lot.all.size)]
 pub var can_speak = Voices.is_available()
 
+pub live is_paused = @pause_cause is not none
 live has_voices = @can_speak and saved.wants_voices
 
 pub fn start() {
@@ -41,7 +44,7 @@ pub fn start() {
 pub fn leave() {
   hush()
   settle.stop()
-  @is_paused = false
+  @pause_cause = none
   @current = none
 }
 
@@ -51,14 +54,14 @@ pub live is_running = @current is some(drill)
   and (drill.is_in_burst() or (drill.stage is :marked and not drill.is_correcting()))
 
 // A break would cost the trainee their place, so the burst starts again afterward.
-pub fn pause() {
+pub fn pause(cause: PauseCause = :trainee) {
   if not @is_running { return }
   hush()
-  @is_paused = true
+  @pause_cause = cause
   if edit @current is some(drill) { drill.rewind() }
 }
 
-pub fn resume() { @is_paused = false }
+pub fn resume() { @pause_cause = none }
 
 task pause_when_hidden {
   loop {

@@ -70,10 +70,14 @@ fn submit() {
   send(Call { price, holder: bidder, ask })
 }
 
+// If the form is empty, the trainee may have walked away. A correction would wait for them, and
+// where there's none, the auction is paused.
 task call_when_time_is_up {
   run while session.tenths_left == 0
 
+  is_empty = @price_text.is_empty() and @holder is none and @ask_text.is_empty()
   send(Call { price: read_price(@price_text), holder: @holder, ask: read_price(@ask_text) })
+  if is_empty { session.pause(cause: :time_ran_out) }
 }
 
 fn send(attempt: Call?) {

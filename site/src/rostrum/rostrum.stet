@@ -100,9 +100,17 @@ view Briefing(opening: Position) {
 }
 
 view Paused(is_in_burst: Bool, is_hearing_again: Bool) {
+  live has_timed_out = session.pause_cause == :time_ran_out
+
+  // Resume takes the focus as time runs out, so a key that was meant for the call mustn't press it.
+  fn ignore_if_late(event: KeyEvent) {
+    if @has_timed_out and session.is_settling { event.prevent_default() }
+  }
+
   <div class="notice">
     <div>
       <h2>"Paused"</h2>
+      if @has_timed_out { <p>{time_ran_out}</p> }
       <p>
         if is_in_burst {
           "This burst will start again, from the position on the board."
@@ -114,7 +122,15 @@ view Paused(is_in_burst: Bool, is_hearing_again: Bool) {
         <p>"You'll have heard it twice, so its call won't be recorded."</p>
       }
     </div>
-    <button class="primary" autofocus on.click={session.resume()}>"Resume"</button>
+    <button
+      class="primary"
+      autofocus
+      on.click={session.resume()}
+      on.keydown.enter={ignore_if_late(event)}
+      on.keydown.space={ignore_if_late(event)}
+    >
+      "Resume"
+    </button>
   </div>
 }
 
