@@ -1,0 +1,58 @@
+// Page tests of where the time left is, in windows of every shape.
+import test_tabs { BrowserTab, css, open_tab, role }
+import ../agent { Agent }
+import ../rules/pace { Pace }
+import ../rules/samples { stepping_script }
+import ../trainee { ScriptedAgent, listen, start_at }
+
+with test_tabs, Agent = ScriptedAgent { script: stepping_script() }
+
+data Frame { width: Int, height: Int }
+
+fn take_timed_bids_in(frame: Frame, pace: Pace) -> BrowserTab {
+  tab = open_tab("/")
+  tab.resize(frame.width, frame.height)
+  tab.set_reduced_motion(true)  // A bubble is smaller while it pops up.
+  tab.click("On the clock")
+  start_at(tab, pace.label)
+  tab
+}
+
+fn is_in(frame: Frame, tab: BrowserTab, target: Str) -> Bool {
+  tab.bounding_boxes(target).all(
+    box => 0.0 <= box.x
+      and box.x + box.width <= F64(frame.width)
+      and 0.0 <= box.y
+      and box.y + box.height <= F64(frame.height)
+  )
+}
+
+// The time left and this many shouts are in the window, and it covers none of them, nor the board.
+fn expect_in_view(frame: Frame, tab: BrowserTab, shouts: Int) {
+  clock = tab.bounding_box(role(:timer))
+  expect is_in(frame, tab, role(:timer))
+  expect tab.count(css(".bubble")) == shouts and is_in(frame, tab, css(".bubble"))
+  expect not tab.bounding_boxes(css(".bubble, .board")).any(box => box.overlaps(clock))
+}
+
+test "the time left is in a short window as the call falls due, with a learner's shouts" {
+  set_time_limit(120s)
+  ((width, height), pace) = (each((844, 340), (683, 312), (740, 300)), each(Pace.all))
+  frame = Frame { width, height }
+  tab = take_timed_bids_in(frame, pace)
+  listen(tab)
+  expect_in_view(frame, tab, if pace == :learner { 2 } else { 0 })
+}
+
+fn is_by_the_fields(tab: BrowserTab) -> Bool {
+  (clock, field) = (tab.bounding_box(role(:timer)), tab.bounding_box(css("#price")))
+  0.0 <= field.y - (clock.y + clock.height) < 8.0
+}
+
+test "the time left is by the fields in a window that has room for them" {
+  set_time_limit(120s)
+  frame = Frame { width: each(1280, 390), height: 800 }
+  tab = take_timed_bids_in(frame, each(Pace.learner, :saturday))
+  listen(tab)
+  expect is_by_the_fields(tab) and is_in(frame, tab, role(:timer))
+}
