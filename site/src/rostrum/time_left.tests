@@ -1,9 +1,10 @@
 // Page tests of where the time left is, in windows of every shape.
 import test_tabs { BrowserTab, css, open_tab, role }
 import ../agent { Agent }
+import ../rules/auction { Script }
 import ../rules/pace { Pace }
-import ../rules/samples { stepping_script }
-import ../trainee { ScriptedAgent, listen, start_at }
+import ../rules/samples { at, says, stepping_script }
+import ../trainee { ScriptedAgent, listen, press_keys, start_at }
 
 with test_tabs, Agent = ScriptedAgent { script: stepping_script() }
 
@@ -55,4 +56,53 @@ test "the time left is by the fields in a window that has room for them" {
   tab = take_timed_bids_in(frame, each(Pace.learner, :saturday))
   listen(tab)
   expect is_by_the_fields(tab) and is_in(frame, tab, role(:timer))
+}
+
+// A learner's shouts take the least room in the first burst, and the most in the last.
+const short_and_tall = Script {
+  opening: at(1_170_000, :finn, 2_500),
+  bursts: [
+    [says(:anh, :nod)],
+    [says(:carla, :request_step(1_000)), says(:dev, :raise(500))],
+    [says(:dev, :full_price(1_167_500)), says(:carla, :full_price(1_167_500))],
+  ],
+}
+
+test "whenever a timed call falls due, the time left is in the window, and stays as it's typed"
+    with Agent = ScriptedAgent { script: short_and_tall } {
+  set_time_limit(120s)
+  (width, height) = each(
+    (320, 300),
+    (320, 568),
+    (390, 370),
+    (375, 450),
+    (640, 400),
+    (740, 300),
+    (844, 390),
+    (1280, 450),
+    (1280, 520),
+    (1280, 600),
+    (1920, 300),
+  )
+  (frame, pace) = (Frame { width, height }, each(Pace.learner, :hot))
+  tab = take_timed_bids_in(frame, pace)
+
+  // The calls fall due after the briefing, a clean call, a slip and a break.
+  for (shouts, keys, ending) in [
+    (1, "1172.5a1175", ["enter"].list()),
+    (2, "1173d1174", ["enter", "enter"]),
+    (2, "1172.5a", ["escape", "escape"]),
+    (2, "1172.5a1173.5", ["enter"]),
+  ] {
+    listen(tab)
+    expect_in_view(frame, tab, if pace == :learner { shouts } else { 0 })
+    for key in keys.chars {
+      press_keys(tab, "{key}")
+      expect is_in(frame, tab, role(:timer))
+    }
+
+    for key in ending { tab.press(key) }
+  }
+
+  expect tab.attribute(css(".progress"), "aria-label") == "3 of 3 called, 1 slip"
 }
