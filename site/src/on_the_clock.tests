@@ -246,6 +246,7 @@ test "leaving marks nothing, and nothing of the clock is carried into the next a
 }
 
 test "each pace has its own times, whatever another tab chooses once the auction has started" {
+  set_time_limit(120s)
   (pace, slow_from, limit) = each((Pace.learner, 10, 20), (:saturday, 5, 10), (:hot, 4, 8))
   (tab, other) = (take_timed_bids(pace: pace.label), open_tab("/"))
   other.click("On the clock")

@@ -30,8 +30,9 @@
 .shouts, .crowd { position: relative; display: grid; }
 .crowd { grid-template-columns: repeat(6, minmax(0, 1fr)); }
 
-/* --across is how far across the crowd the shouter stands, which is where the tail points. */
-.shouts { grid-template-columns: minmax(0, 1fr); align-self: end; gap: 0.6rem; margin: 0 0 0.6rem; padding: 0; list-style: none; scroll-margin: 0.5rem; }
+/* --across is how far across the crowd the shouter stands, which is where the tail points. The
+   scroll margin leaves room below the shouts for the time left. */
+.shouts { grid-template-columns: minmax(0, 1fr); align-self: end; gap: 0.6rem; margin: 0 0 0.6rem; padding: 0; list-style: none; scroll-margin: 0.5rem 0.5rem 2.5rem; }
 .shouts li { position: relative; margin: 0; filter: drop-shadow(0 0 1px var(--ink)) drop-shadow(0 3px 5px rgb(20 40 30 / 0.35)); }
 .shouts li::after {
   content: "";

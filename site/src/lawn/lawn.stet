@@ -8,7 +8,7 @@ import ./lot { Lot }
 import ./scenery { Scenery }
 
 // `lines` are the shouts that are in the air, oldest first, and `faded` is how many came before
-// them in their burst.
+// them in their burst. Any children are drawn over the crowd.
 pub view Lawn(
   lot: Lot,
   lines: List<Line>,
@@ -17,6 +17,7 @@ pub view Lawn(
   shows_rulings: Bool = false,
   picked: Bidder? = none,
   can_pick: Bool = false,
+  children: view() = view() {},
   on.pick: Bidder,
 ) {
   <section class="lawn" aria-label="The lawn">
@@ -59,6 +60,7 @@ pub view Lawn(
           <span class="name">{bidder.label}</span>
         </button>
       }
+      children()
     </div>
   </section>
 }

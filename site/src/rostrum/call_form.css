@@ -37,9 +37,6 @@ small b { color: var(--foreground); }
 .paddle:has(:checked) { border-color: var(--primary); background: var(--primary); color: var(--primary-foreground); }
 .paddle:has(:focus-visible) { outline: 2px solid var(--ring); outline-offset: 2px; }
 
-/* This takes spare room beside the fields' labels, so nothing moves as the call falls due. */
-.time-left { position: absolute; top: 0; right: 0; width: 8rem; margin: 0; color: var(--primary-text); font-weight: 700; font-variant-numeric: tabular-nums; line-height: 1.5rem; text-align: center; }
-
 .buttons { display: grid; justify-items: center; gap: 0.2rem; padding-top: 1.5rem; }
 .buttons .primary { width: 8rem; height: 3.25rem; font-size: 1.1rem; }
 .buttons .link { font-size: 0.8rem; }
@@ -47,7 +44,6 @@ small b { color: var(--foreground); }
 @media (max-width: 50rem) {
   form { grid-template-columns: repeat(2, minmax(0, 1fr)); gap: 0.25rem 0.75rem; }
   .key-hint { display: none; }
-  .time-left { right: calc(50% + 0.5rem); width: auto; font-size: 0.9rem; }
   fieldset { grid-area: 2 / 1 / auto / -1; }
   .price input, .paddle, .buttons .primary { height: 2.75rem; }
   .buttons { grid-column: 1 / -1; grid-template-columns: 1fr auto; align-items: center; gap: 1rem; padding-top: 0.5rem; }

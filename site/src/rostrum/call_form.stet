@@ -2,8 +2,8 @@
 import ../rules/amounts { in_figures, read_price }
 import ../rules/bidding { Bidder }
 import ../rules/marking { Call }
-import ../rules/timing { in_seconds }
 import ../session
+import ./time_left { TimeLeft }
 
 var price_text = ""
 pub var holder: Bidder? = none
@@ -103,9 +103,7 @@ pub view CallForm(is_open: Bool) {
       }
     </fieldset>
     <PriceField id="ask" label="Looking for" text={edit @ask_text} is_first={false}/>
-    if session.tenths_left is some(tenths) {
-      <p class="time-left" role="timer">"{in_seconds(tenths)} left"</p>
-    }
+    <TimeLeft place={:fields}/>
     <div class="buttons">
       <button class="primary" disabled={not is_open}>"Call it"</button>
       <button type="button" class="link" disabled={not is_open} on.click={send(none)}>

@@ -9,6 +9,7 @@ import ../session
 import ./board { Board }
 import ./call_form { CallForm }
 import ./progress { Progress }
+import ./time_left { TimeLeft }
 
 pub view Rostrum(drill: Drill) {
   live is_board_behind =
@@ -37,7 +38,9 @@ pub view Rostrum(drill: Drill) {
       picked={call_form.holder}
       can_pick={session.is_running and not session.is_settling}
       on.pick={call_form.pick(value)}
-    />
+    >
+      <TimeLeft place={:lawn}/>
+    </Lawn>
     <Progress drill={drill}/>
     <Board position={drill.board()} is_behind={@is_board_behind}/>
     // With no correction to read out, this is how a screen reader gets the truth after a slip.

@@ -1,5 +1,5 @@
 // Page tests of where the time left is, in windows of every shape.
-import test_tabs { BrowserTab, css, open_tab, role }
+import test_tabs { BrowserTab, css, open_tab, role, wait }
 import ../agent { Agent }
 import ../rules/auction { Script }
 import ../rules/pace { Pace }
@@ -31,8 +31,7 @@ fn is_in(frame: Frame, tab: BrowserTab, target: Str) -> Bool {
 // The time left and this many shouts are in the window, and it covers none of them, nor the board.
 fn expect_in_view(frame: Frame, tab: BrowserTab, shouts: Int) {
   clock = tab.bounding_box(role(:timer))
-  expect is_in(frame, tab, role(:timer))
-  expect tab.count(css(".bubble")) == shouts and is_in(frame, tab, css(".bubble"))
+  expect tab.count(css(".bubble")) == shouts and is_in(frame, tab, css(".bubble, [role=timer]"))
   expect not tab.bounding_boxes(css(".bubble, .board")).any(box => box.overlaps(clock))
 }
 
@@ -105,4 +104,34 @@ test "whenever a timed call falls due, the time left is in the window, and stays
   }
 
   expect tab.attribute(css(".progress"), "aria-label") == "3 of 3 called, 1 slip"
+}
+
+const tall = Script { ..short_and_tall, bursts: [short_and_tall.bursts[2]] }
+
+test "the time left is in the window as the call falls due, wherever the page was scrolled to"
+    with Agent = ScriptedAgent { script: tall } {
+  set_time_limit(120s)
+  (frame, pace) = (Frame { width: each(320, 740), height: 300 }, each(Pace.learner, :hot))
+  tab = take_timed_bids_in(frame, pace)
+  wait(4500ms)
+  expect tab.is_disabled("Call it")
+  tab.scroll_by(css(".bidder:first-child"), 0.0, each(-1_000.0, 1_000.0))
+  listen(tab)
+  expect_in_view(frame, tab, if pace == :learner { 2 } else { 0 })
+}
+
+test "a learner's time left goes back to the fields when they come into the window" {
+  set_time_limit(120s)
+  frame = Frame { width: 740, height: 300 }
+  tab = take_timed_bids_in(frame, :learner)
+  listen(tab)
+  expect not is_by_the_fields(tab)
+  if each(true, false) {
+    tab.scroll_by(css(".address"), 0.0, 1_000.0)
+  } else {
+    tab.resize(740, 800)
+  }
+
+  wait(100ms)
+  expect is_by_the_fields(tab)
 }
