@@ -13,14 +13,6 @@ no server, and your records stay in the browser.
     stet test           # runs the tests, a few of them in Chromium; --scripts adds test/
     stet release        # writes the site to site/dist
 
-## A question for the owner
-
-Should "No prompts" keep the board blank after a slip too? Its ticket says that the board no longer
-fills in between bursts. But the brief says that the true position is shown after a slip, so that
-one mistake is charged only once, and the ticket doesn't lift that rule. With a blank board, one
-lost price would be charged again at every later call, and put down to moments that didn't cause it.
-So after a slip the board still fills in, which does tell you that you slipped.
-
 ## Using it
 
 Type a call as `845` `C` `850` `Enter`, or click the fields and the crowd. `842.5` is $842,500 and
