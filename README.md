@@ -78,8 +78,8 @@ These are the rules of the clock.
   tenth of a second. The verdict or correction and the review give the time taken. After a break,
   the restarted burst's call gets a fresh clock.
 - The time left is wholly in the window as a call falls due. It's beside the fields, unless a
-  learner's shouts keep those below the window. Then it's over the crowd, clear of the shouts and the
-  board, until the fields come into view. The smallest window that was tried is 320 by 300.
+  learner's shouts keep those below the window. Then it's over the crowd, clear of the shouts and
+  the board, until the fields come into view. The smallest window that was tried is 320 by 300.
 - A clean call that reaches "Slow from" is slow, and is still clean. A slip or an untimed call is
   never slow. The score counts slow calls, and the dots, the chart and the cards set them apart.
 - When time's up, the fields are marked as they stand, and the call's time is the limit. Anything
@@ -217,7 +217,8 @@ The claims are in site/src/rules, and the last item's are in site/src/app.stet.
   and for long enough. Page tests read the figures and the chart back against an auction that was
   worked by hand. Another plays two composed auctions from the speech bubbles alone.
 - That the shouts are in view, in four short windows. A phone's keyboard is only stood in for by
-  one of those, and nobody has tried a real phone. Also that the chart's icons don't overlap in four.
+  one of those, and nobody has tried a real phone. Also that the chart's icons don't overlap in
+  four.
 - That the time left is in the window and clear of a learner's shouts, in thirteen windows from 320
   by 300 up, and by the fields where there's room.
 - That a repeated shout can be seen. A page test shows that it gets a new bubble, and
