@@ -271,6 +271,53 @@ test "a key doesn't press Resume until just a second after time's up" {
   expect notice(tab) == [] and recorded(tab).size == 1
 }
 
+test "a burst that's heard twice and then left alone pauses the auction, and isn't recorded" {
+  tab = take_unprompted_bids(is_timed: true)
+  listen(tab)
+  for _ in 0..2 { tab.press("escape") }
+  listen(tab)
+  wait(10s)
+  expect notice(tab) == timed_out and board(tab) == after_first and recorded(tab) == []
+  tab.click("Resume")
+  always(
+    () => said(tab) == ["Called.", "Time ran out.", "Heard twice, so it's not in your record."],
+    () => wait(1390ms),
+  )
+  wait(10ms)
+  expect said(tab) == ["Eyes on the crowd…"]
+  call(tab, "847", "Dev", "849")
+  expect recorded(tab) == [Outcome { situation: :rejection, loss: none, tenths: 0 }]
+}
+
+test "a click or Esc resumes at once after time's up, but the form waits out the second" {
+  tab = take_unprompted_bids(is_timed: true)
+  listen(tab)
+  wait(10s + 200ms)
+  if each(true, false) { tab.click("Resume") } else { tab.press("escape") }
+  expect said(tab) == ["Called.", "Time ran out."]
+  wait(790ms)
+  press_keys(tab, "8d")
+  expect has_empty_fields(tab)
+  wait(10ms)
+  press_keys(tab, "8d")
+  expect tab.value("I have") == "8" and tab.is_checked("Dev")
+  hear_first_shout(tab)
+  expect tab.texts(css(".bubble small")) == ["Dev"] and has_empty_fields(tab)
+}
+
+test "a field with just a space in it isn't empty, so the auction pauses a burst later" {
+  tab = take_unprompted_bids(is_timed: true)
+  listen(tab)
+  tab.type("I have", " ")
+  wait(10s)
+  expect said(tab) == ["Called.", "Time ran out."]
+  listen(tab)
+  wait(9990ms)
+  expect notice(tab) == []
+  wait(10ms)
+  expect notice(tab) == timed_out and board(tab) == after_second and recorded(tab).size == 2
+}
+
 // What's saved after a first call that's typed like this, and sent this long after it's due.
 fn saved_after(keys: Str, time: Duration, wants_no_prompts: Bool) -> List<Outcome> {
   tab = open_tab("/", browser: if wants_no_prompts { "without" } else { "with" })

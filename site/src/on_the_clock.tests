@@ -227,6 +227,20 @@ test "no bidder can be picked, or price pasted, until just a second after time's
   expect tab.value("I have") == "8" and tab.is_checked("Dev")
 }
 
+test "a pause that the trainee asks for just after time's up is like any other" {
+  tab = take_timed_bids()
+  listen(tab)
+  press_keys(tab, "845b847")
+  wait(10s + 200ms)
+  tab.press("escape")
+  expect tab.texts(css(".notice :is(h2, p)"))
+    == ["Paused", "The auction will go on from the position on the board."]
+  tab.press("enter")
+  expect tab.texts(css(".prompt span"))
+    == ["Clean call. $845,000 with Bruce.", "Time ran out. It was slow, at 10.0 s."]
+  expect recorded(tab).size == 1
+}
+
 test "leaving marks nothing, and nothing of the clock is carried into the next auction" {
   (time, calls) = each((9s, 0), (10s, 1))
   tab = take_timed_bids()

@@ -1,7 +1,8 @@
 import test_tabs { BrowserTab, css, role, wait }
 import ./rules/samples { stepping_script }
 import ./trainee {
-  Break, SampleAgent, ScriptedAgent, board, interrupt, listen, rates, shouts, take_bids,
+  Break, SampleAgent, ScriptedAgent, board, interrupt, listen, rates, recorded, shouts, take_bids,
+  take_timed_bids,
 }
 
 with test_tabs, Agent = SampleAgent {}
@@ -117,4 +118,20 @@ test "calls that were heard twice count in the score, and their reviews say that
     tab.click(role(:tab, burst))
     expect tab.is_visible(heard_twice) == is_left_out
   }
+}
+
+test "nothing pauses a correction, so the next burst isn't heard twice"
+    with Agent = ScriptedAgent { script: stepping_script() } {
+  tab = take_timed_bids()
+  trainee.call(tab, "845", "Bruce", "850")
+  expect tab.is_disabled("Pause")
+  for kind in Break.all {
+    interrupt(tab, kind)
+    expect tab.is_visible("Carry on") and not tab.is_visible("Paused")
+  }
+
+  tab.click("Carry on")
+  trainee.call(tab, "847", "Dev", "849")
+  expect tab.is_visible("Clean call. $847,000 with Dev.") and not tab.is_visible(heard_twice)
+  expect recorded(tab).size == 2
 }

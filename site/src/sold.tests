@@ -1,6 +1,10 @@
 import test_tabs { css, role, wait }
 import ./agent { Agent }
-import ./trainee { SampleAgent, board, call, call_with_two_slips, take_bids }
+import ./rules/samples { stepping_script }
+import ./trainee {
+  SampleAgent, ScriptedAgent, board, call, call_after, call_with_two_slips, shares, take_bids,
+  take_timed_bids,
+}
 
 with test_tabs, Agent = SampleAgent {}
 
@@ -73,6 +77,22 @@ test "a perfect auction is followed by an even mix" {
   expect tab.texts(css(".lead p"))
     == ["All 4 of your calls were clean.", "The next auction is an even mix."]
   expect tab.texts(css(".share b")) == List.filled(4, "3 of 12 bursts")
+}
+
+test "an auction that's clean but slow isn't followed by an even mix"
+    with Agent = ScriptedAgent { script: stepping_script() } {
+  tab = take_timed_bids()
+  for i, time in [6s, 1s, 6s, 6s, 6s] { call_after(tab, i + 1, time) }
+  wait(2s)
+  expect tab.texts(css(".lead p")) == [
+    "All 5 of your calls were clean. 4 calls were slow.",
+    "The next auction leans on changes of step and plain bidding.",
+  ]
+  expect tab.texts(css(".finding")) == [
+    "No slips in your latest calls.",
+    "You hesitate most often after a change of step and in plain bidding.",
+  ]
+  expect shares(tab) == [4, 2, 2, 4]
 }
 
 test "the outlook and the record follow a change of pace at once, and the score stays" {

@@ -172,3 +172,34 @@ test "a missed request for a step is told apart from a missed bid"
   expect verdict(tab)
     == ["You lost the price after a change of step.", "You were $2,000 under, {reason}"]
 }
+
+// Bruce's nod crosses a hundred thousand in the new step, and doesn't in the old one.
+const tens_to_a_crossing = Script {
+  opening: at(890_000, :anh, 2_000),
+  bursts: [[says(:dev, :request_step(10_000))], [says(:bruce, :nod)]],
+}
+
+test "a crossing that's counted in the old step is charted as one, and recorded as a change of step"
+    with Agent = ScriptedAgent { script: tens_to_a_crossing } {
+  tab = take_bids()
+  call(tab, "890", "Anh", "900")
+  call(tab, "892", "Bruce", "894")
+  expect verdict(tab) == [
+    "You lost the price after a change of step.",
+    "You were $8,000 under, as if the step were still $2,000. It's now $10,000.",
+  ]
+  tab.click("Carry on")
+  expect tab.count(css(".marker")) == 2
+  expect tab.count(css(".marker .situation-step_change")) == 1
+  expect tab.count(css(".marker .situation-crossing")) == 1
+  expect rates(tab) == ["Change of step: 50% 1 slip in 2 calls"]
+}
+
+test "a crossing that only partly fits the old step is put down to the crossing"
+    with Agent = ScriptedAgent { script: tens_to_a_crossing } {
+  tab = take_bids()
+  call(tab, "890", "Anh", "900")
+  call(tab, "892", "Bruce", "902")
+  expect verdict(tab)
+    == ["You lost the price after crossing a hundred thousand.", "You were $8,000 under."]
+}

@@ -93,6 +93,19 @@ test "keys that stray into a verdict are gone by the first shout, and those afte
   expect tab.is_visible("Clean call. $847,000 with Dev.")
 }
 
+test "a first shout leaves the focus on a bidder's box, and a digit then goes to the price"
+    with Agent = ScriptedAgent { script: stepping_script() } {
+  set_time_limit(120s)
+  tab = take_bids()
+  call(tab, "845", "Bruce", "847")
+  tab.press("tab")
+  expect tab.is_focused("Anh")
+  hear_first_shout(tab)
+  expect tab.texts(css(".bubble small")) == ["Dev"] and tab.is_focused("Anh")
+  tab.press("8")
+  expect tab.value("I have") == "8" and tab.is_focused("I have")
+}
+
 // What may be done to the form before a burst's first shout.
 type Stray = half_call | whole_call | next_field | lawn | paste
 
