@@ -2,11 +2,6 @@
 
 .desk { display: grid; align-content: center; gap: 0.4rem; min-height: 10.5rem; padding: 0.75rem 1.5rem 1rem; }
 
-.prompt { margin: 0; font: italic 1.15rem var(--font-heading); }
-.prompt.clean { color: var(--clean); font-weight: 700; }
-.prompt .time, .prompt .unrecorded { color: var(--muted-foreground); font-weight: 400; }
-.prompt .time.slow { color: var(--slow); font-weight: 700; }
-
 .notice { display: flex; flex-wrap: wrap; align-items: center; justify-content: space-between; gap: 0.75rem 1.5rem; }
 .notice div { flex: 1 1 20rem; }
 .notice h2 { margin: 0 0 0.35rem; font-size: 1.45rem; }

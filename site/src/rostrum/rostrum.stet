@@ -1,5 +1,5 @@
 // The screen for an auction that's under way.
-import ../labels { heard_twice, time_ran_out, time_words }
+import ../labels { time_ran_out }
 import ../lawn/lawn { Lawn }
 import ../report/review { Review }
 import ../rules/amounts { in_figures }
@@ -9,6 +9,7 @@ import ../session
 import ./board { Board }
 import ./call_form { CallForm }
 import ./progress { Progress }
+import ./status_line { StatusLine }
 import ./time_left { TimeLeft }
 
 pub view Rostrum(drill: Drill) {
@@ -24,7 +25,7 @@ pub view Rostrum(drill: Drill) {
       Window.scroll_into_view("shouts")
     } else if drill.stage is :calling {
       Window.scroll_into_view("desk")
-    } else if drill.stage is :marked and drill.has_just_slipped() and not drill.has_prompts {
+    } else if drill.has_uncorrected_slip() {
       Window.scroll_into_view("board")
     }
   }
@@ -46,7 +47,7 @@ pub view Rostrum(drill: Drill) {
     // With no correction to read out, this is how a screen reader gets the truth after a slip.
     if not drill.has_prompts {
       <p class="sr-only put-right" aria-live="polite">
-        if drill.stage is :marked and drill.has_just_slipped() and drill.board() is some(position) {
+        if drill.has_uncorrected_slip() and drill.board() is some(position) {
           "It's {in_figures(position.price)} with {position.holder.label}, "
           "in steps of {in_figures(position.step)}."
         }
@@ -60,30 +61,11 @@ pub view Rostrum(drill: Drill) {
       } else if drill.is_correcting() and drill.marks.last() is some(mark) {
         <Correction mark={mark}/>
       } else {
-        <p class="prompt" class.clean={drill.stage is :marked and drill.has_prompts} role="status">
-          <span>{prompt(drill)}</span>
-          if drill.stage is :marked and drill.marks.last() is some(mark) {
-            if not drill.has_prompts {
-              if mark.timing?.has_run_out() == true { " "<span class="time">{time_ran_out}</span> }
-            } else if time_words(mark) is some(words) {
-              " "<span class="time" class.slow={mark.is_slow()}>{words}</span>
-            }
-            if mark.was_heard_twice { " "<span class="unrecorded">{heard_twice}</span> }
-          }
-        </p>
+        <StatusLine drill={drill}/>
       }
       <CallForm is_open={drill.stage is :calling}/>
     </div>
   </div>
-}
-
-fn prompt(drill: Drill) -> Text {
-  if drill.stage is :marked and not drill.has_prompts { return "Called." }
-  if drill.stage is :marked and drill.board() is some(position) {
-    return "Clean call. {in_figures(position.price)} with {position.holder.label}."
-  }
-
-  if drill.stage is :calling { "Your call. Where does it stand?" } else { "Eyes on the crowd…" }
 }
 
 view Briefing(opening: Position) {

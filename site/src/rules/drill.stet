@@ -180,11 +180,25 @@ pub fn Drill.has_just_slipped(self) -> Bool {
   @marks.last()?.is_slip() else false
 }
 
+// The call that was just marked, until the auction goes on.
+pub fn Drill.just_marked(self) -> read Mark? {
+  claim if @stage is :marked { result == @marks[@marks.size - 1] } else { result is none }
+
+  if @stage is :marked { @marks.last() } else { none }
+}
+
 // A correction waits for the trainee. Without prompts there's none, and the auction moves on.
 pub fn Drill.is_correcting(self) -> Bool {
   claim result == (@has_prompts and @stage is :marked and not is_right(@marks[@marks.size - 1]))
 
   @has_prompts and @stage is :marked and @has_just_slipped()
+}
+
+// A slip has just been marked, and only the board is there to put the trainee right.
+pub fn Drill.has_uncorrected_slip(self) -> Bool {
+  claim result == (not @has_prompts and @stage is :marked and not is_right(@marks[@marks.size - 1]))
+
+  not @has_prompts and @stage is :marked and @has_just_slipped()
 }
 
 // Goes on from the briefing or a mark, to the next burst or to the fall of the hammer.
