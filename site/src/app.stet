@@ -53,7 +53,7 @@ fn open_rules() {
 fn handle_key(event: KeyEvent) {
   if event.key == "Escape" and not event.repeat {
     if session.is_paused { session.resume() } else { session.pause() }
-  } else if session.is_running and not session.is_settling {
+  } else if session.takes_input {
     call_form.take_key(event)
   }
 }

@@ -27,10 +27,9 @@ pub const time_ran_out = "Time ran out."
 
 // What a verdict, a correction and a review say of a call's time, if it has one.
 pub fn time_words(mark: Mark) -> Text? {
-  timing = try mark.timing
-  time = in_seconds(timing.tenths())
+  time = in_seconds(try mark.timing?.tenths())
   words = if mark.is_slow() { "It was slow, at {time}." } else { "It took {time}." }
-  if timing.has_run_out() { "{time_ran_out} {words}" } else { words }
+  if mark.ran_out_of_time() { "{time_ran_out} {words}" } else { words }
 }
 
 pub fn ruling_words(ruling: Ruling) -> Text {

@@ -13,7 +13,7 @@ import ./voices { Voices, pitch_of }
 
 const lead_in = 1s
 const verdict_time = 1400ms
-const settling_time = 1s
+const late_input_time = 1s
 const time_per_letter = 20ms
 
 pub type PauseCause = trainee | time_ran_out
@@ -43,7 +43,7 @@ pub fn start() {
 
 pub fn leave() {
   hush()
-  settle.stop()
+  ignore_late_input.stop()
   @pause_cause = none
   @current = none
 }
@@ -53,7 +53,11 @@ pub live is_running = @current is some(drill)
   and not @is_paused
   and (drill.is_in_burst() or (drill.stage is :marked and not drill.is_correcting()))
 
-// A break would cost the trainee their place, so the burst starts again afterward.
+// Whether keys and clicks get into the call form.
+pub live takes_input = @is_running and not @is_just_after_time_up
+
+// A break would cost the trainee their place, so the burst starts again afterward. An auction
+// that's already standing still has nothing to pause.
 pub fn pause(cause: PauseCause = :trainee) {
   if not @is_running { return }
   hush()
@@ -76,22 +80,31 @@ pub fn carry_on() {
 
 // Each call is saved as it's marked, so an auction that's left halfway still counts. It goes by the
 // drill's pace, since another tab may have chosen a different one by now.
-pub fn call(attempt: Call?) {
+pub fn call(attempt: Call?, is_left_empty: Bool = false) {
   if edit @current is some(drill) and drill.call(attempt, Clock.monotonic()) is some(outcome) {
     record_book.note(drill.pace, outcome)
   }
 
-  if @current?.marks.last()?.timing?.has_run_out() == true { settle() }
+  if @current?.just_marked()?.ran_out_of_time() == true { after_time_up(is_left_empty) }
 }
 
-// The trainee may still be typing when time runs out, so their keys and clicks are ignored for a
-// moment.
-pub live is_settling = settle.running
+// All that follows a call whose time ran out, whether the clock sent it or a late press did.
+fn after_time_up(is_left_empty: Bool) {
+  ignore_late_input()
 
-action settle() {
+  // Whoever left the form empty may have walked away. A correction waits for them, and where
+  // there's none, a pause has to.
+  if is_left_empty and @current?.is_correcting() == false { pause(cause: :time_ran_out) }
+}
+
+// The trainee may still be typing when time runs out, so for a moment the form and the desk's
+// buttons ignore what was meant for that call.
+pub live is_just_after_time_up = ignore_late_input.running
+
+action ignore_late_input() {
   restart if running
 
-  await sleep(settling_time)
+  await sleep(late_input_time)
 }
 
 // The briefing, a call and a correction each wait for the trainee, and the rest runs by itself.

@@ -27,9 +27,7 @@ pub view Review(mark: Mark) {
         "looking for {in_figures(@truth.ask())}."
       </p>
       if time_words(mark) is some(words) {
-        <p class="time" class.late={mark.is_slow() or mark.timing?.has_run_out() == true}>
-          {words}
-        </p>
+        <p class="time" class.late={mark.is_slow() or mark.ran_out_of_time()}>{words}</p>
       }
       if mark.was_heard_twice { <p class="unrecorded">{heard_twice}</p> }
     </div>

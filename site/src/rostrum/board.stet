@@ -26,6 +26,7 @@ pub view Board(drill: Drill) {
       text={@position.map(it => in_figures(it.ask()))}
     />
   </dl>
+
   // With no correction to read out, this is how a screen reader gets the truth after a slip.
   if not drill.has_prompts {
     <p class="sr-only put-right" aria-live="polite">

@@ -70,18 +70,17 @@ fn submit() {
   send(Call { price, holder: bidder, ask })
 }
 
-// If the form is empty, the trainee may have walked away. A correction would wait for them, and
-// where there's none, the auction is paused.
 task call_when_time_is_up {
   run while session.tenths_left == 0
 
-  is_empty = @price_text.is_empty() and @holder is none and @ask_text.is_empty()
-  send(Call { price: read_price(@price_text), holder: @holder, ask: read_price(@ask_text) })
-  if is_empty { session.pause(cause: :time_ran_out) }
+  send(
+    Call { price: read_price(@price_text), holder: @holder, ask: read_price(@ask_text) },
+    is_left_empty: @price_text.is_empty() and @holder is none and @ask_text.is_empty(),
+  )
 }
 
-fn send(attempt: Call?) {
-  session.call(attempt)
+fn send(attempt: Call?, is_left_empty: Bool = false) {
+  session.call(attempt, is_left_empty: is_left_empty)
   clear()
   if session.current?.is_correcting() == false { Window.focus("price") }
 }
@@ -121,7 +120,7 @@ view Paddle(bidder: Bidder) {
       id="holder-{bidder.name}"
       aria-label={bidder.label}
       checked={@holder == bidder}
-      disabled={session.is_settling}
+      disabled={not session.takes_input}
       on.change={@holder = bidder}
       on.click={if event.click_count > 0 { pick(bidder) }}
     />
@@ -143,7 +142,7 @@ view PriceField(id: HtmlName, label: Str, edit text: Text, is_first: Bool) {
       inputmode="decimal"
       autocomplete="off"
       autofocus={is_first and session.is_running}
-      readonly={session.is_settling}
+      readonly={not session.takes_input}
       value={edit @text}
     />
     <small id="{id}-reading" class.danger={@has_tried and @price is none}>

@@ -40,13 +40,15 @@ view Briefing(opening: Position) {
   </div>
 }
 
+// A notice's button takes the focus as it appears, so if time's up brought the notice, a key that
+// was meant for the call mustn't press it. The key is stopped as it goes down, since a space
+// presses a button as it comes up, which may be later.
+fn ignore_late_key(event: KeyEvent) {
+  if session.is_just_after_time_up { event.prevent_default() }
+}
+
 view Paused(is_in_burst: Bool, is_hearing_again: Bool) {
   live has_timed_out = session.pause_cause == :time_ran_out
-
-  // Resume takes the focus as time runs out, so a key that was meant for the call mustn't press it.
-  fn ignore_if_late(event: KeyEvent) {
-    if @has_timed_out and session.is_settling { event.prevent_default() }
-  }
 
   <div class="notice">
     <div>
@@ -63,12 +65,14 @@ view Paused(is_in_burst: Bool, is_hearing_again: Bool) {
         <p>"You'll have heard it twice, so its call won't be recorded."</p>
       }
     </div>
+    // A click is taken at once. Time's up only pauses on an empty form, when nobody is reaching for
+    // "Call it". And a pause that the trainee asked for has no late keys to ignore.
     <button
       class="primary"
       autofocus
       on.click={session.resume()}
-      on.keydown.enter={ignore_if_late(event)}
-      on.keydown.space={ignore_if_late(event)}
+      on.keydown.enter={if @has_timed_out { ignore_late_key(event) }}
+      on.keydown.space={if @has_timed_out { ignore_late_key(event) }}
     >
       "Resume"
     </button>
@@ -78,15 +82,15 @@ view Paused(is_in_burst: Bool, is_hearing_again: Bool) {
 view Correction(mark: Mark) {
   <section class="notice correction" aria-label="Correction">
     <div><Review mark={mark}/></div>
-    // This takes the focus as it appears, so an Enter that's still held mustn't press it. Nor
-    // must a space that goes down as time runs out, and comes up later.
+    // This ignores a late click too, since it comes up where "Call it" was, and the correction
+    // would go unread. Nor does the Enter that sent the call press it, if it's still held.
     <button
       class="primary"
       aria-describedby="verdict"
       autofocus
-      on.click={if not session.is_settling { session.carry_on() }}
-      on.keydown.enter={if event.repeat { event.prevent_default() }}
-      on.keydown.space={if session.is_settling { event.prevent_default() }}
+      on.click={if not session.is_just_after_time_up { session.carry_on() }}
+      on.keydown.enter={if event.repeat { event.prevent_default() } else { ignore_late_key(event) }}
+      on.keydown.space={ignore_late_key(event)}
     >
       "Carry on"
     </button>

@@ -29,7 +29,7 @@ pub view Rostrum(drill: Drill) {
       faded={drill.heard().size - drill.in_the_air().size}
       shows_rulings={drill.pace == :learner}
       picked={call_form.holder}
-      can_pick={session.is_running and not session.is_settling}
+      can_pick={session.takes_input}
       on.pick={call_form.pick(value)}
     >
       <TimeLeft place={:lawn}/>

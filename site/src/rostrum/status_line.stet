@@ -16,7 +16,7 @@ data Status {
 fn verdict(mark: Mark, has_prompts: Bool) -> Status {
   note: Text? = if mark.was_heard_twice { heard_twice } else { none }
   if not has_prompts {
-    time: Text? = if mark.timing?.has_run_out() == true { time_ran_out } else { none }
+    time: Text? = if mark.ran_out_of_time() { time_ran_out } else { none }
     return Status { words: "Called.", time, note }
   }
 

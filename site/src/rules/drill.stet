@@ -42,6 +42,8 @@ pub fn Mark.is_slow(self) -> Bool {
   not @is_slip() and @timing?.is_long() == true
 }
 
+pub fn Mark.ran_out_of_time(self) -> Bool { @timing?.has_run_out() == true }
+
 // Whether the call is a slip that shows the old step. A lost step does if it added the old one, and
 // a lost price or bidder if the whole call is what the burst comes to in the old step.
 pub fn Mark.has_old_step(self) -> Bool {
