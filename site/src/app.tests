@@ -1,6 +1,6 @@
 import test_tabs { BrowserTab, css, open_tab, wait }
 import ./rules/listener { Listener }
-import ./trainee { board, call, shouts, start_at, take_bids }
+import ./trainee { board, call, shouts, take_bids }
 
 with test_tabs
 
@@ -64,9 +64,7 @@ test "a trainee's blind spot is found from the crowd's words alone, and then dri
 // This trainee believes their own wrong call, and only the board can put them right.
 test "without prompts, each lapse in a whole composed auction is charged just once" {
   set_time_limit(120s)
-  tab = open_tab("/")
-  tab.click("No prompts")
-  start_at(tab, "Hot market")
+  tab = take_bids(pace: "Hot market", wants_no_prompts: true)
   var listener = Listener { price: 0, holder: "", step: 0 }
   for burst in 0..12 {
     expect (board(tab)[0] != "?") == [0, 3, 4, 9].has(burst)

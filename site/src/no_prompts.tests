@@ -6,7 +6,7 @@ import ./rules/record { Outcome }
 import ./rules/samples { stepping_script }
 import ./trainee {
   Break, ScriptedAgent, board, call, call_after, call_cleanly, has_empty_fields, hear_first_shout,
-  interrupt, listen, press_keys, rates, recorded, shares, shouts, start_at, take_bids, time_left,
+  interrupt, listen, press_keys, rates, recorded, shares, shouts, take_bids, time_left,
 }
 
 with test_tabs, Agent = ScriptedAgent { script: stepping_script() }
@@ -15,14 +15,6 @@ const blanks: List<Text> = ["?", "?", "?", "?"]
 const opening: List<Text> = ["$840,000", "Anh", "$5,000", "$845,000"]
 const after_first: List<Text> = ["$845,000", "Bruce", "$2,000", "$847,000"]
 const after_second: List<Text> = ["$847,000", "Dev", "$2,000", "$849,000"]
-
-fn take_unprompted_bids(pace: Str = "Saturday", is_timed: Bool = false) -> BrowserTab {
-  tab = open_tab("/")
-  tab.click("No prompts")
-  if is_timed { tab.click("On the clock") }
-  start_at(tab, pace)
-  tab
-}
 
 fn said(tab: BrowserTab) -> List<Text> { tab.texts(css(".prompt span")) }
 
@@ -62,7 +54,7 @@ test "the opening is up until the first shout, and the board then stays blank be
 }
 
 test "five right calls are scored and recorded after the sale" {
-  tab = take_unprompted_bids()
+  tab = take_bids(wants_no_prompts: true)
   call_cleanly(tab, 3)
   expect tab.attribute(css(".progress"), "aria-label") == "3 of 5 called"
   for burst in 4..=5 { call_after(tab, burst, 0s) }
@@ -79,7 +71,7 @@ test "five right calls are scored and recorded after the sale" {
 }
 
 test "the time left shows, but a call's time is only told after the sale" {
-  tab = take_unprompted_bids(is_timed: true)
+  tab = take_bids(is_timed: true, wants_no_prompts: true)
   for i, time in [2s, 6s, 1s, 1s, 1s] {
     listen(tab)
     expect time_left(tab) == ["10.0 s left"]
@@ -94,7 +86,7 @@ test "the time left shows, but a call's time is only told after the sale" {
 }
 
 test "the dots look and read alike for a quick call, a slow one and a slip" {
-  tab = take_unprompted_bids(is_timed: true)
+  tab = take_bids(is_timed: true, wants_no_prompts: true)
   call_after(tab, 1, 2s)
   call_after(tab, 2, 6s)
   call(tab, "851", "Finn", "853")
@@ -114,7 +106,7 @@ test "time's up is told, and keys that come just after it don't get into the nex
     ),
     ("845b8", after_first, Outcome { situation: :step_change, loss: :step, tenths: 100 }),
   )
-  tab = take_unprompted_bids(is_timed: true)
+  tab = take_bids(is_timed: true, wants_no_prompts: true)
   listen(tab)
   press_keys(tab, keys)
   wait(10s)
@@ -128,7 +120,7 @@ test "time's up is told, and keys that come just after it don't get into the nex
 }
 
 test "a key that's too late for one call doesn't get into the next" {
-  tab = take_unprompted_bids(is_timed: true)
+  tab = take_bids(is_timed: true, wants_no_prompts: true)
   listen(tab)
   press_keys(tab, "845b84")
   wait(10s + each(1100ms, 2s))
@@ -155,7 +147,7 @@ fn expect_up_until_shout(tab: BrowserTab, shown: List<Text>, time: Duration) {
 }
 
 test "any break puts the position to go on from on the board, until the next shout" {
-  (tab, kind) = (take_unprompted_bids(), each(Break.all))
+  (tab, kind) = (take_bids(wants_no_prompts: true), each(Break.all))
   call(tab, "845", "Bruce", "847")
   expect_to_move_on(tab, "Dev")
   interrupt(tab, kind)
@@ -176,7 +168,7 @@ test "any break puts the position to go on from on the board, until the next sho
 
 test "a slip isn't corrected or waited on, but the true position is up until the next call" {
   pace = each(Pace.saturday, :hot)
-  tab = take_unprompted_bids(pace: pace.label)
+  tab = take_bids(pace: pace.label, wants_no_prompts: true)
   listen(tab)
   if each("855b857", "845c847", "845b850", none) is some(keys) {
     press_keys(tab, keys)
@@ -199,7 +191,7 @@ test "a slip isn't corrected or waited on, but the true position is up until the
 }
 
 test "a screen reader is told the true position after a slip, and nothing after a right call" {
-  tab = take_unprompted_bids()
+  tab = take_bids(wants_no_prompts: true)
   call(tab, "845", "Bruce", "850")
   expect tab.texts(css(".put-right[aria-live]"))
     == ["It's $845,000 with Bruce, in steps of $2,000."]
@@ -208,7 +200,7 @@ test "a screen reader is told the true position after a slip, and nothing after 
 }
 
 test "a break just after a slip stops the auction, which then goes on by itself" {
-  tab = take_unprompted_bids()
+  tab = take_bids(wants_no_prompts: true)
   call(tab, "845", "Bruce", "850")
   interrupt(tab, each(Break.all))
   wait(1m)
@@ -224,7 +216,7 @@ const go_on = "The auction will go on from the position on the board."
 const timed_out: List<Text> = ["Paused", "Time ran out.", go_on]
 
 test "time running out on an empty form is recorded, and then pauses the auction" {
-  tab = take_unprompted_bids(is_timed: true)
+  tab = take_bids(is_timed: true, wants_no_prompts: true)
   wait(5m)
   lost = Outcome { situation: :step_change, loss: :price, tenths: 100 }
   expect recorded(tab) == [lost]
@@ -238,7 +230,7 @@ test "time running out on an empty form is recorded, and then pauses the auction
 }
 
 test "one key is enough for the auction to go on, until the next call's time is up" {
-  tab = take_unprompted_bids(is_timed: true)
+  tab = take_bids(is_timed: true, wants_no_prompts: true)
   listen(tab)
   tab.press("8")
   wait(10s)
@@ -249,7 +241,7 @@ test "one key is enough for the auction to go on, until the next call's time is 
 }
 
 test "the last burst pauses too, and the sale follows Resume" {
-  tab = take_unprompted_bids(is_timed: true)
+  tab = take_bids(is_timed: true, wants_no_prompts: true)
   call_cleanly(tab, 4)
   wait(5m)
   expect notice(tab) == timed_out and recorded(tab).size == 5
@@ -259,7 +251,7 @@ test "the last burst pauses too, and the sale follows Resume" {
 }
 
 test "a key doesn't press Resume until just a second after time's up" {
-  (tab, key) = (take_unprompted_bids(is_timed: true), each("enter", "space"))
+  (tab, key) = (take_bids(is_timed: true, wants_no_prompts: true), each("enter", "space"))
   listen(tab)
   wait(10s)
   expect notice(tab) == timed_out
@@ -272,7 +264,7 @@ test "a key doesn't press Resume until just a second after time's up" {
 }
 
 test "a burst that's heard twice and then left alone pauses the auction, and isn't recorded" {
-  tab = take_unprompted_bids(is_timed: true)
+  tab = take_bids(is_timed: true, wants_no_prompts: true)
   listen(tab)
   for _ in 0..2 { tab.press("escape") }
   listen(tab)
@@ -290,7 +282,7 @@ test "a burst that's heard twice and then left alone pauses the auction, and isn
 }
 
 test "a click or Esc resumes at once after time's up, but the form waits out the second" {
-  tab = take_unprompted_bids(is_timed: true)
+  tab = take_bids(is_timed: true, wants_no_prompts: true)
   listen(tab)
   wait(10s + 200ms)
   if each(true, false) { tab.click("Resume") } else { tab.press("escape") }
@@ -306,7 +298,7 @@ test "a click or Esc resumes at once after time's up, but the form waits out the
 }
 
 test "a field with just a space in it isn't empty, so the auction pauses a burst later" {
-  tab = take_unprompted_bids(is_timed: true)
+  tab = take_bids(is_timed: true, wants_no_prompts: true)
   listen(tab)
   tab.type("I have", " ")
   wait(10s)
@@ -320,10 +312,8 @@ test "a field with just a space in it isn't empty, so the auction pauses a burst
 
 // What's saved after a first call that's typed like this, and sent this long after it's due.
 fn saved_after(keys: Str, time: Duration, wants_no_prompts: Bool) -> List<Outcome> {
-  tab = open_tab("/", browser: if wants_no_prompts { "without" } else { "with" })
-  if wants_no_prompts { tab.click("No prompts") }
-  tab.click("On the clock")
-  start_at(tab, "Saturday")
+  browser = if wants_no_prompts { "without" } else { "with" }
+  tab = take_bids(is_timed: true, wants_no_prompts: wants_no_prompts, browser: browser)
   listen(tab)
   press_keys(tab, keys)
   wait(time)
@@ -340,7 +330,8 @@ test "the same call in the same time is recorded alike with the switch on or off
 }
 
 test "at Learner, or with the switch off, a call has its verdict and its board" {
-  tab = if each(true, false) { take_unprompted_bids(pace: "Learner") } else { take_bids() }
+  (pace, wants_no_prompts) = each(("Learner", true), ("Saturday", false))
+  tab = take_bids(pace: pace, wants_no_prompts: wants_no_prompts)
   call(tab, "845", "Bruce", "847")
   expect tab.texts(css(".prompt.clean")) == ["Clean call. $845,000 with Bruce."]
   expect board(tab) == after_first
@@ -369,7 +360,7 @@ test "the switch starts off and is remembered, and leaves what else is saved alo
 }
 
 test "an auction keeps the setting that it started with, whatever another tab chooses" {
-  (tab, other) = (take_unprompted_bids(), open_tab("/"))
+  (tab, other) = (take_bids(wants_no_prompts: true), open_tab("/"))
   other.click("No prompts")
   for burst in 1..=5 {
     call_after(tab, burst, 0s)

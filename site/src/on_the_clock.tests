@@ -7,7 +7,7 @@ import ./rules/record { Outcome }
 import ./rules/samples { stepping_script }
 import ./trainee {
   Break, ScriptedAgent, board, call_after, call_cleanly, has_empty_fields, hear_first_shout,
-  interrupt, listen, press_keys, recorded, shouts, start_at, take_bids, take_timed_bids, time_left,
+  interrupt, listen, press_keys, recorded, shouts, start_at, take_bids, time_left,
 }
 
 with test_tabs, Agent = ScriptedAgent { script: stepping_script() }
@@ -23,7 +23,7 @@ test "each call's time is in its verdict, its review and the record" {
     (3s, "It took 3.0 s."),
     (1s, "It took 1.0 s."),
   ]
-  tab = take_timed_bids()
+  tab = take_bids(is_timed: true)
   for i, (time, words) in calls {
     call_after(tab, i + 1, time)
     expect time_taken(tab) == [words] and tab.has_text(css(".prompt"), "Clean call.")
@@ -44,7 +44,7 @@ test "each call's time is in its verdict, its review and the record" {
 }
 
 test "the auction moves on from a slow call as it does from any clean one" {
-  tab = take_timed_bids()
+  tab = take_bids(is_timed: true)
   call_after(tab, 1, each(1s, 5s))
   wait(2390ms)
   expect shouts(tab) == [] and board(tab) == ["$845,000", "Bruce", "$2,000", "$847,000"]
@@ -53,7 +53,7 @@ test "the auction moves on from a slow call as it does from any clean one" {
 }
 
 test "the time left shows just while a call is due" {
-  tab = take_timed_bids()
+  tab = take_bids(is_timed: true)
   wait(2s)
   expect time_left(tab) == []
   listen(tab)
@@ -76,7 +76,7 @@ test "the switch starts off, and an auction that started without the clock stays
 }
 
 test "any break stops the clock, and the restarted burst's call gets a fresh one" {
-  tab = take_timed_bids()
+  tab = take_bids(is_timed: true)
   listen(tab)
   wait(9s)
   interrupt(tab, each(Break.all))
@@ -93,7 +93,7 @@ test "any break stops the clock, and the restarted burst's call gets a fresh one
 }
 
 test "giving up is a slip at its own time, and isn't slow" {
-  tab = take_timed_bids()
+  tab = take_bids(is_timed: true)
   listen(tab)
   wait(7s)
   tab.click("I've lost it")
@@ -118,7 +118,7 @@ test "when time's up the fields are marked as they stand, and only what's in the
     ("845", :bidder, "You called $845,000."),
     ("845b", :step, "You called $845,000 with Bruce."),
   )
-  tab = take_timed_bids()
+  tab = take_bids(is_timed: true)
   listen(tab)
   press_keys(tab, keys)
   if keys == "84b" { tab.type("Looking for", "847") }
@@ -135,7 +135,7 @@ test "when time's up the fields are marked as they stand, and only what's in the
 }
 
 test "a right call that's never sent is clean and slow, and its review says that time ran out" {
-  tab = take_timed_bids()
+  tab = take_bids(is_timed: true)
   hear_first_shout(tab)
   press_keys(tab, "845b847")
   run_out_on(tab, "")
@@ -161,7 +161,7 @@ test "a slip at time's up is put down as any other, and its correction isn't tim
       "You hadn't typed a next bid that could be read. The step is $2,000.",
     ),
   )
-  tab = take_timed_bids()
+  tab = take_bids(is_timed: true)
   call_after(tab, 1, 1s)
   run_out_on(tab, keys)
   wait(1m)
@@ -174,7 +174,7 @@ test "a slip at time's up is put down as any other, and its correction isn't tim
 }
 
 test "keys that come just after time's up don't dismiss the correction, and a later Enter does" {
-  tab = take_timed_bids()
+  tab = take_bids(is_timed: true)
   run_out_on(tab, "845b8")
   wait(500ms)
   press_keys(tab, "47")
@@ -188,7 +188,7 @@ test "keys that come just after time's up don't dismiss the correction, and a la
 }
 
 test "keys that come just after time's up don't get into the next call" {
-  tab = take_timed_bids()
+  tab = take_bids(is_timed: true)
   run_out_on(tab, "845b847")
   wait(500ms)
   press_keys(tab, "47")
@@ -203,7 +203,7 @@ test "keys that come just after time's up don't get into the next call" {
 }
 
 test "Carry on takes no click or space until just a second after time's up" {
-  tab = take_timed_bids()
+  tab = take_bids(is_timed: true)
   run_out_on(tab, "")
   wait(990ms)
   tab.press("space")
@@ -215,7 +215,7 @@ test "Carry on takes no click or space until just a second after time's up" {
 }
 
 test "no bidder can be picked, or price pasted, until just a second after time's up" {
-  tab = take_timed_bids()
+  tab = take_bids(is_timed: true)
   run_out_on(tab, "845b847")
   wait(990ms)
   tab.paste("I have", "847")
@@ -228,7 +228,7 @@ test "no bidder can be picked, or price pasted, until just a second after time's
 }
 
 test "a pause that the trainee asks for just after time's up is like any other" {
-  tab = take_timed_bids()
+  tab = take_bids(is_timed: true)
   listen(tab)
   press_keys(tab, "845b847")
   wait(10s + 200ms)
@@ -243,7 +243,7 @@ test "a pause that the trainee asks for just after time's up is like any other" 
 
 test "leaving marks nothing, and nothing of the clock is carried into the next auction" {
   (time, calls) = each((9s, 0), (10s, 1))
-  tab = take_timed_bids()
+  tab = take_bids(is_timed: true)
   listen(tab)
   wait(time)
   tab.click("Leave")
@@ -262,7 +262,7 @@ test "leaving marks nothing, and nothing of the clock is carried into the next a
 test "each pace has its own times, whatever another tab chooses once the auction has started" {
   set_time_limit(120s)
   (pace, slow_from, limit) = each((Pace.learner, 10, 20), (:saturday, 5, 10), (:hot, 4, 8))
-  (tab, other) = (take_timed_bids(pace: pace.label), open_tab("/"))
+  (tab, other) = (take_bids(pace: pace.label, is_timed: true), open_tab("/"))
   other.click("On the clock")
   other.click(if pace == :hot { "Learner" } else { "Hot market" })
   call_after(tab, 1, slow_from * 1s - 100ms)
@@ -278,7 +278,7 @@ test "each pace has its own times, whatever another tab chooses once the auction
 }
 
 test "the dots, the score and the chart set slow calls apart from quick ones and from slips" {
-  tab = take_timed_bids()
+  tab = take_bids(is_timed: true)
   for i, time in [6s, 1s, 9s, 1s] { call_after(tab, i + 1, time) }
   run_out_on(tab, "")
   expect tab.attribute(css(".progress"), "aria-label") == "5 of 5 called, 1 slip, 2 slow"
@@ -304,7 +304,7 @@ test "the house rules give each pace's times" {
 }
 
 test "a space that goes down just after time's up doesn't press Carry on as it comes up" {
-  tab = take_timed_bids()
+  tab = take_bids(is_timed: true)
   run_out_on(tab, "")
   for is_dismissed in [false, true] {
     tab.key_down("space")
@@ -317,7 +317,7 @@ test "a space that goes down just after time's up doesn't press Carry on as it c
 test "the time left is in a phone's window, just above the price" {
   set_time_limit(120s)
   (width, height) = each((320, 568), (390, 370))
-  tab = take_timed_bids()
+  tab = take_bids(is_timed: true)
   tab.resize(width, height)
   listen(tab)
   (clock, field) = (tab.bounding_box(role(:timer)), tab.bounding_box(css("#price")))
@@ -327,7 +327,7 @@ test "the time left is in a phone's window, just above the price" {
 }
 
 test "a call that's sent as time runs out is marked once, and is clean, in each of two tabs" {
-  tab = take_timed_bids()
+  tab = take_bids(is_timed: true)
   other = take_bids()
   for player in [tab, other] {
     hear_first_shout(player)
@@ -348,10 +348,7 @@ type Leftover = nothing | digit | bidder | next_bid | right_call
 test "whoever walks away is charged with one untouched call at most, and the auction then waits" {
   set_time_limit(120s)
   (pace, wants_no_prompts, leftover) = (each(Pace.all), each(false, true), each(Leftover.all))
-  tab = open_tab("/")
-  tab.click("On the clock")
-  if wants_no_prompts { tab.click("No prompts") }
-  start_at(tab, pace.label)
+  tab = take_bids(pace: pace.label, is_timed: true, wants_no_prompts: wants_no_prompts)
   call_cleanly(tab, 1)
   hear_first_shout(tab)
   match leftover {

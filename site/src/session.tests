@@ -1,11 +1,10 @@
 import test_tabs { BrowserTab, css, role, wait }
-import ./rules/samples { stepping_script }
+import ./rules/samples { short_script, stepping_script }
 import ./trainee {
-  Break, SampleAgent, ScriptedAgent, board, interrupt, listen, rates, recorded, shouts, take_bids,
-  take_timed_bids,
+  Break, ScriptedAgent, board, interrupt, listen, rates, recorded, shouts, take_bids,
 }
 
-with test_tabs, Agent = SampleAgent {}
+with test_tabs, Agent = ScriptedAgent { script: short_script() }
 
 // Each bubble that stays up long enough to be seen, until the call is due.
 fn watch(tab: BrowserTab) -> List<Text> {
@@ -122,7 +121,7 @@ test "calls that were heard twice count in the score, and their reviews say that
 
 test "nothing pauses a correction, so the next burst isn't heard twice"
     with Agent = ScriptedAgent { script: stepping_script() } {
-  tab = take_timed_bids()
+  tab = take_bids(is_timed: true)
   trainee.call(tab, "845", "Bruce", "850")
   expect tab.is_disabled("Pause")
   for kind in Break.all {

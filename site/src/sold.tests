@@ -1,12 +1,9 @@
 import test_tabs { css, role, wait }
 import ./agent { Agent }
-import ./rules/samples { stepping_script }
-import ./trainee {
-  SampleAgent, ScriptedAgent, board, call, call_after, call_with_two_slips, shares, take_bids,
-  take_timed_bids,
-}
+import ./rules/samples { short_script, stepping_script }
+import ./trainee { ScriptedAgent, board, call, call_after, call_with_two_slips, shares, take_bids }
 
-with test_tabs, Agent = SampleAgent {}
+with test_tabs, Agent = ScriptedAgent { script: short_script() }
 
 test "the sale gives the buyer and the score, and opens at the first slip" {
   tab = take_bids()
@@ -81,7 +78,7 @@ test "a perfect auction is followed by an even mix" {
 
 test "an auction that's clean but slow isn't followed by an even mix"
     with Agent = ScriptedAgent { script: stepping_script() } {
-  tab = take_timed_bids()
+  tab = take_bids(is_timed: true)
   for i, time in [6s, 1s, 6s, 6s, 6s] { call_after(tab, i + 1, time) }
   wait(2s)
   expect tab.texts(css(".lead p")) == [

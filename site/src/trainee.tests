@@ -6,13 +6,6 @@ import ./rules/auction { Script, Situation }
 import ./rules/pace { Pace }
 import ./rules/record { Outcome }
 import ./rules/records { Records }
-import ./rules/samples { short_script }
-
-pub data SampleAgent {}
-
-pub SampleAgent is Agent {
-  fn list_auction(self, _mix: List<Situation>, _pace: Pace) -> Script { short_script() }
-}
 
 // Lists whatever auction a test has written.
 pub data ScriptedAgent { script: Script }
@@ -21,19 +14,28 @@ pub ScriptedAgent is Agent {
   fn list_auction(self, _mix: List<Situation>, _pace: Pace) -> Script { @script }
 }
 
-pub fn take_bids(pace: Str = "Saturday") -> BrowserTab {
-  tab = open_tab("/")
+pub data Frame { width: Int, height: Int }
+
+// Opens the page, starts an auction and goes on from its briefing. A test that measures a bubble
+// reduces the motion, since a bubble is smaller while it pops up.
+pub fn take_bids(
+  pace: Str = "Saturday",
+  is_timed: Bool = false,
+  wants_no_prompts: Bool = false,
+  frame: Frame? = none,
+  reduces_motion: Bool = false,
+  browser: Str = "tab",
+) -> BrowserTab {
+  tab = open_tab("/", browser: browser)
+  if frame is some(window) { tab.resize(window.width, window.height) }
+  if reduces_motion { tab.set_reduced_motion(true) }
+  if is_timed { tab.click("On the clock") }
+  if wants_no_prompts { tab.click("No prompts") }
   start_at(tab, pace)
   tab
 }
 
-pub fn take_timed_bids(pace: Str = "Saturday") -> BrowserTab {
-  tab = open_tab("/")
-  tab.click("On the clock")
-  start_at(tab, pace)
-  tab
-}
-
+// Does the same in a tab that's at the first screen, with its switches as they are.
 pub fn start_at(tab: BrowserTab, pace: Str) {
   tab.click(pace)
   tab.click("Start the auction")
@@ -132,4 +134,14 @@ pub fn rates(tab: BrowserTab) -> List<Text> {
 // How many bursts the cards give each moment in the next auction.
 pub fn shares(tab: BrowserTab) -> List<Int> {
   tab.texts(css(".share b")).filter_map(text => text.strip_suffix(" of 12 bursts")?.to_int())
+}
+
+// Whether all that matches is wholly in a window of this size.
+pub fn is_in_window(tab: BrowserTab, target: Str, frame: Frame) -> Bool {
+  tab.bounding_boxes(target).all(
+    box => 0.0 <= box.x
+      and box.x + box.width <= F64(frame.width)
+      and 0.0 <= box.y
+      and box.y + box.height <= F64(frame.height)
+  )
 }

@@ -1,6 +1,7 @@
 import test_tabs { open_tab, wait }
 import ./agent { Agent }
-import ./trainee { SampleAgent, listen, shouts, take_bids }
+import ./rules/samples { short_script }
+import ./trainee { ScriptedAgent, listen, shouts, take_bids }
 
 pub data FakeVoices { exists: Bool = true, never_stops: Bool = false }
 
@@ -11,7 +12,7 @@ pub FakeVoices is Voices {
   fn hush(self) {}
 }
 
-with test_tabs, Agent = SampleAgent {}
+with test_tabs, Agent = ScriptedAgent { script: short_script() }
 
 test "the crowd is silent until voices are turned on" with Voices = FakeVoices {} {
   tab = take_bids()

@@ -1,27 +1,21 @@
 import test_tabs { BrowserTab, css, open_tab, wait }
 import ../agent { Agent }
-import ../rules/auction { Script, Situation }
+import ../rules/auction { Script }
 import ../rules/bidding { Bidder }
-import ../rules/pace { Pace }
-import ../rules/samples { at, says }
-import ../trainee { SampleAgent, ScriptedAgent, call, listen, shouts, take_bids }
+import ../rules/samples { at, says, short_script }
+import ../trainee { Frame, ScriptedAgent, call, is_in_window, listen, shouts, take_bids }
 
 // Each bidder in turn makes the longest shouts that the crowd has, which are rejected after the
 // first.
-data WordyAgent {}
-
-WordyAgent is Agent {
-  fn list_auction(self, _mix: List<Situation>, _pace: Pace) -> Script {
-    bursts = Bidder.all.map(bidder => List.filled(2, says(bidder, :full_price(1_177_500))))
-    Script { opening: at(1_170_000, :finn, 2_500), bursts }
-  }
+fn wordy_script() -> Script {
+  bursts = Bidder.all.map(bidder => List.filled(2, says(bidder, :full_price(1_177_500))))
+  Script { opening: at(1_170_000, :finn, 2_500), bursts }
 }
 
-test "the longest shouts fit on a phone's lawn" with test_tabs, Agent = WordyAgent {} {
+test "the longest shouts fit on a phone's lawn"
+    with test_tabs, Agent = ScriptedAgent { script: wordy_script() } {
   set_time_limit(120s)
-  tab = take_bids(pace: "Learner")
-  tab.resize(360, 740)
-  tab.set_reduced_motion(true)  // A bubble is smaller while it pops up.
+  tab = take_bids(pace: "Learner", frame: Frame { width: 360, height: 740 }, reduces_motion: true)
   for _ in Bidder.all {
     listen(tab)
     lawn = tab.bounding_box(css(".lawn"))
@@ -79,28 +73,21 @@ test "words that are shouted again come up in a new bubble"
 }
 
 test "a shout is in the window of a phone that's on its side"
-    with test_tabs, Agent = SampleAgent {} {
+    with test_tabs, Agent = ScriptedAgent { script: short_script() } {
   set_time_limit(120s)
-  tab = open_tab("/")
-  tab.resize(844, 340)
-  tab.click("Start the auction")
-  tab.click("Take bids")
+  tab = take_bids(pace: "Learner", frame: Frame { width: 844, height: 340 })
   wait(1500ms)
   expect shouts(tab) == ["Bruce Yes!"] and tab.bounding_box(css(".bubble")).y >= 0.0
 }
 
-fn is_in_window(tab: BrowserTab, target: Str, height: Int) -> Bool {
-  tab.bounding_boxes(target).all(box => box.y >= 0.0 and box.y + box.height <= F64(height))
-}
-
 // The board is checked only when it's up after a slip, as it then has to be read with the shouts.
-fn expect_burst_in_window(tab: BrowserTab, height: Int, has_slipped: Bool = false) {
+fn expect_burst_in_window(tab: BrowserTab, frame: Frame, has_slipped: Bool = false) {
   var looks = 0
   while tab.is_disabled("Call it") {
     if not shouts(tab).is_empty() {
       looks += 1
-      expect is_in_window(tab, css(".bubble"), height)
-      if has_slipped { expect is_in_window(tab, css(".board"), height) }
+      expect is_in_window(tab, css(".bubble"), frame)
+      if has_slipped { expect is_in_window(tab, css(".board"), frame) }
     }
 
     wait(700ms)
@@ -112,52 +99,46 @@ fn expect_burst_in_window(tab: BrowserTab, height: Int, has_slipped: Bool = fals
   expect is_in_window(
     tab,
     css(if shouts(tab).is_empty() { "form input" } else { ".bubble" }),
-    height,
+    frame,
   )
 }
 
 // These are a phone on its side, one with its keyboard up, a small phone, and a laptop at 200%.
-test "however a burst begins, its shouts are in the window" with test_tabs, Agent = SampleAgent {} {
+test "however a burst begins, its shouts are in the window"
+    with test_tabs, Agent = ScriptedAgent { script: short_script() } {
   set_time_limit(120s)
   (width, height) = each((844, 340), (390, 370), (375, 553), (640, 400))
-  tab = open_tab("/")
-  tab.resize(width, height)
-  tab.click(each("Learner", "Hot market"))
-  tab.click("Start the auction")
-  tab.click("Take bids")
-  expect_burst_in_window(tab, height)
+  frame = Frame { width, height }
+  tab = take_bids(pace: each("Learner", "Hot market"), frame: frame)
+  expect_burst_in_window(tab, frame)
   call(tab, "880", "Carla", "890")
-  expect_burst_in_window(tab, height)
+  expect_burst_in_window(tab, frame)
   call(tab, "885", "Anh", "890")
   tab.click("Carry on")
-  expect_burst_in_window(tab, height, has_slipped: true)
+  expect_burst_in_window(tab, frame, has_slipped: true)
   tab.press("escape")
   tab.click("Resume")
-  expect_burst_in_window(tab, height, has_slipped: true)
+  expect_burst_in_window(tab, frame, has_slipped: true)
 }
 
 test "without prompts, the board is in the window from a slip until the next burst's last shout"
-    with test_tabs, Agent = SampleAgent {} {
+    with test_tabs, Agent = ScriptedAgent { script: short_script() } {
   set_time_limit(120s)
   (width, height) = each((844, 340), (390, 370), (375, 553), (640, 400), (320, 300))
-  tab = open_tab("/")
-  tab.resize(width, height)
-  for control in ["No prompts", "Hot market", "Start the auction", "Take bids"] {
-    tab.click(control)
-  }
-
+  frame = Frame { width, height }
+  tab = take_bids(pace: "Hot market", wants_no_prompts: true, frame: frame)
   call(tab, "880", "Anh", "890")
-  expect is_in_window(tab, css(".board"), height) and is_in_window(tab, css(".prompt"), height)
-  expect_burst_in_window(tab, height, has_slipped: true)
+  expect is_in_window(tab, css(".board"), frame) and is_in_window(tab, css(".prompt"), frame)
+  expect_burst_in_window(tab, frame, has_slipped: true)
 }
 
 test "a first shout is in the window, though it takes the focus back to the price"
-    with test_tabs, Agent = SampleAgent {} {
+    with test_tabs, Agent = ScriptedAgent { script: short_script() } {
   set_time_limit(120s)
-  tab = take_bids()
-  tab.resize(844, 340)
+  (tab, frame) = (take_bids(), Frame { width: 844, height: 340 })
+  tab.resize(frame.width, frame.height)
   tab.click("Looking for")
   wait(1s)
   expect shouts(tab) == ["Bruce Yes!"] and tab.is_focused("I have")
-  expect is_in_window(tab, css(".bubble"), 340)
+  expect is_in_window(tab, css(".bubble"), frame)
 }

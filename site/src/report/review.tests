@@ -1,10 +1,8 @@
-import test_tabs { BrowserTab, css, open_tab, role, wait }
+import test_tabs { BrowserTab, css, role, wait }
 import ../agent { Agent }
 import ../rules/auction { Script }
 import ../rules/samples { at, says, stepping_script }
-import ../trainee {
-  ScriptedAgent, call, call_after, call_cleanly, rates, shares, start_at, take_bids,
-}
+import ../trainee { ScriptedAgent, call, call_after, call_cleanly, rates, shares, take_bids }
 
 with test_tabs, Agent = ScriptedAgent { script: stepping_script() }
 
@@ -76,9 +74,8 @@ test "only the latest change has an old step, in a correction and in its review"
 }
 
 test "a price that was counted in the old step is put down to the change of step" {
-  (tab, has_prompts) = (open_tab("/"), each(true, false))
-  if not has_prompts { tab.click("No prompts") }
-  start_at(tab, "Saturday")
+  has_prompts = each(true, false)
+  tab = take_bids(wants_no_prompts: not has_prompts)
   call_cleanly(tab, 2)
   call(tab, "857", "Anh", "862")
   if has_prompts { tab.click("Carry on") }

@@ -3,13 +3,12 @@ import test_tabs { css, open_blank_tab, open_tab, wait }
 import ../agent { Agent }
 import ../rules/record { Outcome }
 import ../rules/records { Records }
-import ../rules/samples { stepping_script }
+import ../rules/samples { short_script, stepping_script }
 import ../trainee {
-  SampleAgent, ScriptedAgent, call, call_after, call_with_two_slips, rates, start_at, take_bids,
-  take_timed_bids,
+  ScriptedAgent, call, call_after, call_with_two_slips, rates, start_at, take_bids,
 }
 
-with test_tabs, Agent = SampleAgent {}
+with test_tabs, Agent = ScriptedAgent { script: short_script() }
 
 test "slips are put down to their moments, outlast a reload, and shape the next auction" {
   tab = take_bids()
@@ -106,15 +105,14 @@ test "an auction goes on being marked when nothing more can be saved" {
 test "a record that can't be read doesn't stop an auction" {
   tab = open_tab("/")
   tab.store(:local, each("record", "records"), `{"outcomes":[{"situation":"thunderstorm"}]}`)
-  tab.click("Start the auction")
-  tab.click("Take bids")
+  start_at(tab, "Learner")
   call(tab, "880", "Carla", "890")
   expect tab.is_visible("Clean call. $880,000 with Carla.")
 }
 
 test "a hesitation is found and drilled, and outlasts a reload"
     with Agent = ScriptedAgent { script: stepping_script() } {
-  tab = take_timed_bids()
+  tab = take_bids(is_timed: true)
   for i, time in [4990ms, 5s, 2s, 3s, 1s] { call_after(tab, i + 1, time) }
   wait(2s)
   expect tab.is_visible("The next auction leans on rejected bids.")

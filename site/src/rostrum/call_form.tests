@@ -1,14 +1,14 @@
-import test_tabs { BrowserTab, becomes_true, css, open_tab, wait }
+import test_tabs { BrowserTab, becomes_true, css, wait }
 import ../agent { Agent }
 import ../rules/pace { Pace }
-import ../rules/samples { stepping_script }
+import ../rules/samples { short_script, stepping_script }
 import ../trainee {
-  Break, SampleAgent, ScriptedAgent, call, has_empty_fields, hear_first_shout, interrupt, listen,
-  press_keys, start_at, take_bids,
+  Break, ScriptedAgent, call, has_empty_fields, hear_first_shout, interrupt, listen, press_keys,
+  take_bids,
 }
 import ../voices { FakeVoices, Voices }
 
-with test_tabs, Agent = SampleAgent {}, Voices = FakeVoices {}
+with test_tabs, Agent = ScriptedAgent { script: short_script() }, Voices = FakeVoices {}
 
 fn expect_first_call_is_clean(tab: BrowserTab) {
   listen(tab)
@@ -138,11 +138,9 @@ fn expect_fresh_form(tab: BrowserTab, kind: Stray, keys: Str) {
 test "however a burst begins, its first shout finds the form empty, and later keys are kept"
     with Agent = ScriptedAgent { script: stepping_script() } {
   set_time_limit(120s)
-  (tab, kind, pace) = (open_tab("/"), each(Stray.all), each(Pace.all))
+  (kind, pace) = (each(Stray.all), each(Pace.all))
   (is_timed, wants_no_prompts) = (each(false, true), each(false, true))
-  if is_timed { tab.click("On the clock") }
-  if wants_no_prompts { tab.click("No prompts") }
-  start_at(tab, pace.label)
+  tab = take_bids(pace: pace.label, is_timed: is_timed, wants_no_prompts: wants_no_prompts)
 
   // The bursts follow the briefing, a clean call, a slip, time's up if it's timed, and a break.
   expect_fresh_form(tab, kind, "845b847")

@@ -1,12 +1,12 @@
 import test_tabs { css, open_tab, wait }
 import ../agent { Agent }
 import ../rules/auction { Script }
-import ../rules/samples { at, says }
+import ../rules/samples { at, says, short_script }
 import ../trainee {
-  SampleAgent, ScriptedAgent, board, call, hear_first_shout, listen, shouts, take_bids,
+  ScriptedAgent, board, call, hear_first_shout, listen, shouts, start_at, take_bids,
 }
 
-with test_tabs, Agent = SampleAgent {}
+with test_tabs, Agent = ScriptedAgent { script: short_script() }
 
 test "the opening bid waits on the board until the trainee is ready" {
   tab = open_tab("/")
@@ -272,8 +272,7 @@ test "leaving keeps the calls that were made, and nothing else" {
   for key in ["8", "8", "d", "escape"] { tab.press(key) }
   tab.click("Leave")
   expect tab.texts(css(".rate")) == ["0% 0 slips in 1 call"]
-  tab.click("Start the auction")
-  tab.click("Take bids")
+  start_at(tab, "Saturday")
   expect tab.value("I have") == "" and not tab.is_checked("Dev")
 }
 

@@ -1,37 +1,18 @@
 // Page tests of where the time left is, in windows of every shape.
-import test_tabs { BrowserTab, css, open_tab, role, wait }
+import test_tabs { BrowserTab, css, role, wait }
 import ../agent { Agent }
 import ../rules/auction { Script }
 import ../rules/pace { Pace }
 import ../rules/samples { at, says, stepping_script }
-import ../trainee { ScriptedAgent, listen, press_keys, start_at }
+import ../trainee { Frame, ScriptedAgent, is_in_window, listen, press_keys, take_bids }
 
 with test_tabs, Agent = ScriptedAgent { script: stepping_script() }
-
-data Frame { width: Int, height: Int }
-
-fn take_timed_bids_in(frame: Frame, pace: Pace) -> BrowserTab {
-  tab = open_tab("/")
-  tab.resize(frame.width, frame.height)
-  tab.set_reduced_motion(true)  // A bubble is smaller while it pops up.
-  tab.click("On the clock")
-  start_at(tab, pace.label)
-  tab
-}
-
-fn is_in(frame: Frame, tab: BrowserTab, target: Str) -> Bool {
-  tab.bounding_boxes(target).all(
-    box => 0.0 <= box.x
-      and box.x + box.width <= F64(frame.width)
-      and 0.0 <= box.y
-      and box.y + box.height <= F64(frame.height)
-  )
-}
 
 // The time left and this many shouts are in the window, and it covers none of them, nor the board.
 fn expect_in_view(frame: Frame, tab: BrowserTab, shouts: Int) {
   clock = tab.bounding_box(role(:timer))
-  expect tab.count(css(".bubble")) == shouts and is_in(frame, tab, css(".bubble, [role=timer]"))
+  expect tab.count(css(".bubble")) == shouts
+    and is_in_window(tab, css(".bubble, [role=timer]"), frame)
   expect not tab.bounding_boxes(css(".bubble, .board")).any(box => box.overlaps(clock))
 }
 
@@ -39,7 +20,7 @@ test "the time left is in a short window as the call falls due, with a learner's
   set_time_limit(120s)
   ((width, height), pace) = (each((844, 340), (683, 312), (740, 300)), each(Pace.all))
   frame = Frame { width, height }
-  tab = take_timed_bids_in(frame, pace)
+  tab = take_bids(pace: pace.label, is_timed: true, frame: frame, reduces_motion: true)
   listen(tab)
   expect_in_view(frame, tab, if pace == :learner { 2 } else { 0 })
 }
@@ -52,9 +33,14 @@ fn is_by_the_fields(tab: BrowserTab) -> Bool {
 test "the time left is by the fields in a window that has room for them" {
   set_time_limit(120s)
   frame = Frame { width: each(1280, 390), height: 800 }
-  tab = take_timed_bids_in(frame, each(Pace.learner, :saturday))
+  tab = take_bids(
+    pace: each("Learner", "Saturday"),
+    is_timed: true,
+    frame: frame,
+    reduces_motion: true,
+  )
   listen(tab)
-  expect is_by_the_fields(tab) and is_in(frame, tab, role(:timer))
+  expect is_by_the_fields(tab) and is_in_window(tab, role(:timer), frame)
 }
 
 // A learner's shouts take the least room in the first burst, and the most in the last.
@@ -84,7 +70,7 @@ test "whenever a timed call falls due, the time left is in the window, and stays
     (1920, 300),
   )
   (frame, pace) = (Frame { width, height }, each(Pace.learner, :hot))
-  tab = take_timed_bids_in(frame, pace)
+  tab = take_bids(pace: pace.label, is_timed: true, frame: frame, reduces_motion: true)
 
   // The calls fall due after the briefing, a clean call, a slip and a break.
   for (shouts, keys, ending) in [
@@ -97,7 +83,7 @@ test "whenever a timed call falls due, the time left is in the window, and stays
     expect_in_view(frame, tab, if pace == :learner { shouts } else { 0 })
     for key in keys.chars {
       press_keys(tab, "{key}")
-      expect is_in(frame, tab, role(:timer))
+      expect is_in_window(tab, role(:timer), frame)
     }
 
     for key in ending { tab.press(key) }
@@ -112,7 +98,7 @@ test "the time left is in the window as the call falls due, wherever the page wa
     with Agent = ScriptedAgent { script: tall } {
   set_time_limit(120s)
   (frame, pace) = (Frame { width: each(320, 740), height: 300 }, each(Pace.learner, :hot))
-  tab = take_timed_bids_in(frame, pace)
+  tab = take_bids(pace: pace.label, is_timed: true, frame: frame, reduces_motion: true)
   wait(4500ms)
   expect tab.is_disabled("Call it")
   tab.scroll_by(css(".bidder:first-child"), 0.0, each(-1_000.0, 1_000.0))
@@ -123,7 +109,7 @@ test "the time left is in the window as the call falls due, wherever the page wa
 test "a learner's time left goes back to the fields when they come into the window" {
   set_time_limit(120s)
   frame = Frame { width: 740, height: 300 }
-  tab = take_timed_bids_in(frame, :learner)
+  tab = take_bids(pace: "Learner", is_timed: true, frame: frame, reduces_motion: true)
   listen(tab)
   expect not is_by_the_fields(tab)
   if each(true, false) {
