@@ -4,7 +4,10 @@ import ./agent { Agent }
 import ./rules/auction { Situation }
 import ./rules/marking { Loss }
 import ./rules/samples { stepping_script }
-import ./trainee { ScriptedAgent, call, call_cleanly, listen, rates, shares, start_at, take_bids }
+import ./trainee {
+  ScriptedAgent, call, call_cleanly, listen, rates, recorded, shares, start_at, stepping_calls,
+  take_bids,
+}
 import ./voices { FakeVoices, Voices }
 
 with test_tabs, Agent = ScriptedAgent { script: stepping_script() }, Voices = FakeVoices {}
@@ -129,14 +132,6 @@ table Answer   | price: Int | ask: Int | loss: Loss? {
 
 type Hearing = unbroken | broken_before_shouts | broken_after_shouts
 
-const right_calls: List<(Int, Text, Int, Situation)> = [
-  (845, "Bruce", 847, :step_change),
-  (847, "Dev", 849, :rejection),
-  (851, "Anh", 853, :plain),
-  (852, "Carla", 853, :step_change),
-  (854, "Effie", 855, :plain),
-]
-
 fn take_turn(tab: BrowserTab, burst: Size, hearing: Hearing, answer: Answer) {
   if hearing == :broken_after_shouts { listen(tab) }
   if hearing != :unbroken {
@@ -144,14 +139,9 @@ fn take_turn(tab: BrowserTab, burst: Size, hearing: Hearing, answer: Answer) {
   }
 
   if answer == :gives_up { return give_up(tab) }
-  (price, holder, ask, _) = right_calls[burst]
-  named = if answer == :wrong_holder { "Finn" } else { holder }
-  call(tab, "{price + answer.price}", named, "{ask + answer.ask}")
-}
-
-fn stored_calls(tab: BrowserTab, kept_at: Pace) -> List<Outcome> {
-  text = tab.stored(:local, "records") else return []
-  json.decode<Records>(text).at(kept_at).outcomes
+  right = stepping_calls[burst]
+  named = if answer == :wrong_holder { "Finn" } else { right.holder }
+  call(tab, "{right.price + answer.price}", named, "{right.ask + answer.ask}")
 }
 
 test "each call on a first hearing is saved once, at its own pace, and no other call is" (
@@ -164,10 +154,10 @@ test "each call on a first hearing is saved once, at its own pace, and no other 
   for burst, (hearing, answer) in turns {
     take_turn(tab, burst, hearing, answer)
     if hearing != :broken_after_shouts {
-      expected.push(Outcome { situation: right_calls[burst].3, loss: answer.loss })
+      expected.push(Outcome { situation: stepping_calls[burst].situation, loss: answer.loss })
     }
 
-    expect stored_calls(tab, played) == expected
+    expect recorded(tab, pace: played) == expected
     if answer != :right { tab.click("Carry on") }
   }
 
@@ -175,7 +165,7 @@ test "each call on a first hearing is saved once, at its own pace, and no other 
   expect tab.is_visible("Sold to Effie for $854,000.")
   tab.reload()
   for other in Pace.all {
-    expect stored_calls(tab, other) == if other == played { expected } else { [] }
+    expect recorded(tab, pace: other) == if other == played { expected } else { [] }
   }
 }
 
@@ -226,7 +216,7 @@ fn go_to(tab: BrowserTab, screen: Screen) {
   if screen == :verdict { call_cleanly(tab, 1) }
   if screen == :correction { give_up(tab) }
   if screen == :sold {
-    for _ in right_calls {
+    for _ in stepping_calls {
       give_up(tab)
       tab.click("Carry on")
     }

@@ -124,7 +124,7 @@ test "nothing pauses a correction, so the next burst isn't heard twice"
   tab = take_bids(is_timed: true)
   trainee.call(tab, "845", "Bruce", "850")
   expect tab.is_disabled("Pause")
-  for kind in Break.all {
+  for kind in [Break.escape_key, :house_rules, :hidden_tab] {
     interrupt(tab, kind)
     expect tab.is_visible("Carry on") and not tab.is_visible("Paused")
   }

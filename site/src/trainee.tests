@@ -1,4 +1,4 @@
-// What the page tests share: the hand-worked auction, and the steps that a trainee takes.
+// What the page tests share: the steps that a trainee takes, and ways to read the page back.
 import json
 import test_tabs { BrowserTab, becomes_true, css, open_tab, role, wait }
 import ./agent { Agent }
@@ -60,41 +60,48 @@ pub fn call(tab: BrowserTab, price: Str, holder: Str, ask: Str) {
   tab.click("Call it")
 }
 
-const stepping_calls: List<(Text, Text, Text)> = [
-  ("845", "Bruce", "847"), ("847", "Dev", "849"), ("851", "Anh", "853"), ("852", "Carla", "853"),
-  ("854", "Effie", "855"),
+// The right call for a burst, in thousands, and the moment that the burst has.
+pub data RightCall { price: Int, holder: Text, ask: Int, situation: Situation }
+
+pub const stepping_calls: List<RightCall> = [
+  RightCall { price: 845, holder: "Bruce", ask: 847, situation: :step_change },
+  RightCall { price: 847, holder: "Dev", ask: 849, situation: :rejection },
+  RightCall { price: 851, holder: "Anh", ask: 853, situation: :plain },
+  RightCall { price: 852, holder: "Carla", ask: 853, situation: :step_change },
+  RightCall { price: 854, holder: "Effie", ask: 855, situation: :plain },
 ]
 
 // Calls the first few bursts of stepping_script.
 pub fn call_cleanly(tab: BrowserTab, bursts: Size) {
-  for (price, holder, ask) in stepping_calls[..bursts] { call(tab, price, holder, ask) }
+  for right in stepping_calls[..bursts] { call(tab, "{right.price}", right.holder, "{right.ask}") }
 }
 
 // Makes the right call for a burst of stepping_script, counting from 1, this long after it's due.
 pub fn call_after(tab: BrowserTab, burst: Int, time: Duration) {
   listen(tab)
   wait(time)
-  (price, holder, ask) = stepping_calls[burst - 1]
-  call(tab, price, holder, ask)
+  right = stepping_calls[burst - 1]
+  call(tab, "{right.price}", right.holder, "{right.ask}")
 }
 
 pub fn press_keys(tab: BrowserTab, keys: Str) {
   for key in keys.chars { tab.press("{key}") }
 }
 
-pub type Break = escape_key | house_rules | hidden_tab
+pub type Break = pause_button | escape_key | house_rules | hidden_tab
 
 pub fn interrupt(tab: BrowserTab, kind: Break) {
   match kind {
+    :pause_button => tab.click("Pause")
     :escape_key => tab.press("escape")
     :house_rules => {
       tab.click("House rules")
-      wait(5s)
+      wait(1m)
       tab.click("Got it")
     }
     :hidden_tab => {
       tab.hide()
-      wait(5s)
+      wait(1m)
       tab.show()
     }
   }
@@ -115,7 +122,7 @@ pub fn recorded(tab: BrowserTab, pace: Pace = :saturday) -> List<Outcome> {
   json.decode<Records>(text).at(pace).outcomes
 }
 
-// Calls the whole sample auction, losing the step in its second burst and the bidder in its third.
+// Calls the whole of short_script, losing the step in its second burst and the bidder in its third.
 pub fn call_with_two_slips(tab: BrowserTab) {
   call(tab, "880", "Carla", "890")
   call(tab, "885", "Dev", "895")

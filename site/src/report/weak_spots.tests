@@ -1,8 +1,7 @@
 import json
-import test_tabs { css, open_blank_tab, open_tab, wait }
+import test_tabs { BrowserTab, css, open_blank_tab, open_tab, wait }
 import ../agent { Agent }
 import ../rules/record { Outcome }
-import ../rules/records { Records }
 import ../rules/samples { short_script, stepping_script }
 import ../trainee {
   ScriptedAgent, call, call_after, call_with_two_slips, rates, start_at, take_bids,
@@ -28,12 +27,18 @@ test "slips are put down to their moments, outlast a reload, and shape the next 
   expect asked.pace == :saturday
 }
 
-test "the record shows each situation's rate, and its calls in order" {
+// Opens the page at Saturday, with this JSON as that pace's record.
+fn open_with_record(record: Str) -> BrowserTab {
   tab = open_tab("/")
-  tab.store(
-    :local,
-    "record",
-    `{"outcomes":[{"situation":"crossing","loss":"price"},{"situation":"plain"},{"situation":"crossing"},{"situation":"crossing","loss":"step"}]}`,
+  empty = json.encode(Record {})
+  tab.store(:local, "records", "\{\"learner\":{empty},\"saturday\":{record},\"hot\":{empty}}")
+  tab.click("Saturday")
+  tab
+}
+
+test "the record shows each situation's rate, and its calls in order" {
+  tab = open_with_record(
+    `{"outcomes":[{"situation":"crossing","loss":"price"},{"situation":"plain"},{"situation":"crossing"},{"situation":"crossing","loss":"step"}]}`
   )
   expect tab.texts(css(".rate")) == ["67% 2 slips in 3 calls", "0% 0 slips in 1 call"]
   expect tab.texts(css(".losses")) == ["Lost: price 1, step 1", "Nothing lost"]
@@ -64,8 +69,7 @@ test "the finding and the cards agree with the record" {
     }
   }
 
-  tab = open_tab("/")
-  tab.store(:local, "record", json.encode(record))
+  tab = open_with_record(json.encode(record))
   expect tab.texts(css(".finding")) == [sentence]
   expect tab.texts(css(".cards h3"))
     == ["Change of step", "Rejected bid", "New hundred thousand", "Plain bidding"]
@@ -127,7 +131,7 @@ test "a hesitation is found and drilled, and outlasts a reload"
 }
 
 // Four timed calls of each kind, with this many slips and this many that were slow.
-fn timed_records(counts: [(Int, Int)]) -> Text {
+fn timed_record(counts: [(Int, Int)]) -> Text {
   var record = Record {}
   for i, (slips, slow) in counts {
     for nth in 0..4 {
@@ -138,13 +142,11 @@ fn timed_records(counts: [(Int, Int)]) -> Text {
     }
   }
 
-  json.encode(Records { learner: Record {}, saturday: record, hot: Record {} })
+  json.encode(record)
 }
 
 test "the cards go by slips and the plan by trouble, whether the clock is on or off" {
-  tab = open_tab("/")
-  tab.store(:local, "records", timed_records([(1, 0), (0, 3), (1, 3), (0, 0)]))
-  tab.click("Saturday")
+  tab = open_with_record(timed_record([(1, 0), (0, 3), (1, 3), (0, 0)]))
   for is_on in [true, false] {
     tab.click("On the clock")
     expect tab.is_checked("On the clock") == is_on
@@ -162,9 +164,7 @@ test "the cards go by slips and the plan by trouble, whether the clock is on or 
 }
 
 test "hesitating as often everywhere names every kind, and earns an even mix" {
-  tab = open_tab("/")
-  tab.store(:local, "records", timed_records([(0, 1); 4]))
-  tab.click("Saturday")
+  tab = open_with_record(timed_record([(0, 1); 4]))
   expect trainee.shares(tab) == [3, 3, 3, 3]
   expect tab.texts(css(".finding")) == [
     "No slips in your latest calls, so the next auction is an even mix.",

@@ -3,7 +3,8 @@ import ../agent { Agent }
 import ../rules/auction { Script }
 import ../rules/samples { at, says, short_script }
 import ../trainee {
-  ScriptedAgent, board, call, hear_first_shout, listen, shouts, start_at, take_bids,
+  Break, ScriptedAgent, board, call, hear_first_shout, interrupt, listen, press_keys, shouts,
+  start_at, take_bids,
 }
 
 with test_tabs, Agent = ScriptedAgent { script: short_script() }
@@ -69,7 +70,7 @@ test "a clean call is confirmed, and the next burst follows by itself" {
 test "a whole call can be made from the keyboard" {
   tab = take_bids()
   listen(tab)
-  for key in ["8", "8", "0", "c", "8", "9", "0"] { tab.press(key) }
+  press_keys(tab, "880c890")
   expect tab.texts(css("form small b")) == ["$880,000", "$890,000"] and tab.is_checked("Carla")
   tab.press("enter")
   expect tab.is_visible("Clean call. $880,000 with Carla.") and tab.is_focused("I have")
@@ -108,7 +109,8 @@ test "a call without a next bid isn't marked or recorded" {
 test "Enter during a burst doesn't send a call or lose what's typed" {
   tab = take_bids()
   hear_first_shout(tab)
-  for key in ["8", "7", "0", "b", "8", "8", "0", "enter"] { tab.press(key) }
+  press_keys(tab, "870b880")
+  tab.press("enter")
   listen(tab)
   expect tab.value("I have") == "870" and tab.is_visible("Your call. Where does it stand?")
 }
@@ -198,7 +200,7 @@ test "giving up shows the true position, and clears a half-typed call" {
 test "holding Enter down doesn't skip the correction" {
   tab = take_bids()
   listen(tab)
-  for key in ["8", "7", "0", "b", "8", "8", "0"] { tab.press(key) }
+  press_keys(tab, "870b880")
   tab.key_down("enter")
   tab.key_repeat("enter")
   tab.key_up("enter")
@@ -230,21 +232,7 @@ test "any interruption stops the crowd, and the burst is then heard from its sta
   tab = take_bids()
   wait(3500ms)
   expect shouts(tab) == ["Carla Another ten!"]
-  match each("button", "key", "rules", "another tab") {
-    "button" => tab.click("Pause")
-    "key" => tab.press("escape")
-    "rules" => {
-      tab.click("House rules")
-      wait(1m)
-      tab.click("Got it")
-    }
-    else => {
-      tab.hide()
-      wait(1m)
-      tab.show()
-    }
-  }
-
+  interrupt(tab, each(Break.all))
   wait(1m)
   expect tab.is_visible("Paused") and shouts(tab) == []
   expect board(tab) == ["$860,000", "Anh", "$10,000", "$870,000"]
@@ -269,7 +257,8 @@ test "leaving keeps the calls that were made, and nothing else" {
   tab = take_bids()
   call(tab, "880", "Carla", "890")
   listen(tab)
-  for key in ["8", "8", "d", "escape"] { tab.press(key) }
+  press_keys(tab, "88d")
+  tab.press("escape")
   tab.click("Leave")
   expect tab.texts(css(".rate")) == ["0% 0 slips in 1 call"]
   start_at(tab, "Saturday")
