@@ -314,18 +314,6 @@ test "a space that goes down just after time's up doesn't press Carry on as it c
   }
 }
 
-test "the time left is in a phone's window, just above the price" {
-  set_time_limit(120s)
-  (width, height) = each((320, 568), (390, 370))
-  tab = take_bids(is_timed: true)
-  tab.resize(width, height)
-  listen(tab)
-  (clock, field) = (tab.bounding_box(role(:timer)), tab.bounding_box(css("#price")))
-  expect 0.0 <= clock.y and field.y + field.height <= F64(height)
-  expect 0.0 <= field.y - (clock.y + clock.height) < 8.0
-  expect field.x < clock.x and clock.x + clock.width <= field.x + field.width
-}
-
 test "a call that's sent as time runs out is marked once, and is clean, in each of two tabs" {
   tab = take_bids(is_timed: true)
   other = take_bids()

@@ -1,10 +1,48 @@
 import test_tabs { BrowserTab, css, role, wait }
 import ./rules/samples { short_script, stepping_script }
 import ./trainee {
-  Break, ScriptedAgent, board, interrupt, listen, rates, recorded, shouts, take_bids,
+  Break, ScriptedAgent, board, interrupt, listen, press_keys, rates, recorded, shouts, start_at,
+  take_bids,
 }
 
 with test_tabs, Agent = ScriptedAgent { script: short_script() }
+
+test "any interruption stops the crowd, and the burst is then heard from its start" {
+  tab = take_bids()
+  wait(3500ms)
+  expect shouts(tab) == ["Carla Another ten!"]
+  interrupt(tab, each(Break.all))
+  wait(1m)
+  expect tab.is_visible("Paused") and shouts(tab) == []
+  expect board(tab) == ["$860,000", "Anh", "$10,000", "$870,000"]
+  tab.click("Resume")
+  wait(1100ms)
+  expect shouts(tab) == ["Bruce Yes!"]
+  trainee.call(tab, "880", "Carla", "890")
+  expect tab.is_visible("Clean call. $880,000 with Carla.")
+}
+
+test "a pause just after a clean call doesn't ask for that call again" {
+  tab = take_bids()
+  trainee.call(tab, "880", "Carla", "890")
+  tab.press("escape")
+  wait(1m)
+  tab.press("escape")
+  trainee.call(tab, "885", "Dev", "890")
+  expect tab.attribute(css(".progress"), "aria-label") == "2 of 4 called, 0 slips"
+}
+
+test "leaving keeps the calls that were made, and nothing else" {
+  tab = take_bids()
+  trainee.call(tab, "880", "Carla", "890")
+  listen(tab)
+  press_keys(tab, "88d")
+  tab.press("escape")
+  tab.click("Leave")
+  expect tab.texts(css(".rate")) == ["0% 0 slips in 1 call"]
+  start_at(tab, "Saturday")
+  expect tab.value("I have") == "" and not tab.is_checked("Dev")
+}
 
 // Each bubble that stays up long enough to be seen, until the call is due.
 fn watch(tab: BrowserTab) -> List<Text> {

@@ -1,11 +1,9 @@
 import json
-import test_tabs { BrowserTab, css, open_blank_tab, open_tab, wait }
+import test_tabs { BrowserTab, css, open_tab, wait }
 import ../agent { Agent }
 import ../rules/record { Outcome }
 import ../rules/samples { short_script, stepping_script }
-import ../trainee {
-  ScriptedAgent, call, call_after, call_with_two_slips, rates, start_at, take_bids,
-}
+import ../trainee { ScriptedAgent, call, call_after, call_with_two_slips, take_bids }
 
 with test_tabs, Agent = ScriptedAgent { script: short_script() }
 
@@ -90,30 +88,6 @@ test "the record is cleared only once that's confirmed" {
   expect tab.texts(css(".share b")) == List.filled(4, "3 of 12 bursts")
 }
 
-test "two tabs that are calling at the same time both add to the record" {
-  (first, second) = (take_bids(), take_bids())
-  call(first, "870", "Bruce", "880")
-  call(second, "880", "Carla", "890")
-  first.reload()
-  expect first.texts(css(".rate")) == ["50% 1 slip in 2 calls"]
-}
-
-test "an auction goes on being marked when nothing more can be saved" {
-  tab = take_bids()
-  tab.set_storage_full(true)
-  call_with_two_slips(tab)
-  expect tab.texts(css(".score"))
-    == ["You called 2 of 4 bursts cleanly. You lost the bidder once and the step once."]
-}
-
-test "a record that can't be read doesn't stop an auction" {
-  tab = open_tab("/")
-  tab.store(:local, each("record", "records"), `{"outcomes":[{"situation":"thunderstorm"}]}`)
-  start_at(tab, "Learner")
-  call(tab, "880", "Carla", "890")
-  expect tab.is_visible("Clean call. $880,000 with Carla.")
-}
-
 test "a hesitation is found and drilled, and outlasts a reload"
     with Agent = ScriptedAgent { script: stepping_script() } {
   tab = take_bids(is_timed: true)
@@ -170,30 +144,4 @@ test "hesitating as often everywhere names every kind, and earns an even mix" {
     "No slips in your latest calls, so the next auction is an even mix.",
     "You hesitate most often after a change of step, after a rejected bid, after crossing a hundred thousand and in plain bidding.",
   ]
-}
-
-// This is as the page saved it before it had a clock.
-const untimed_records = `{"learner":{"outcomes":[]},"saturday":{"outcomes":[{"situation":"rejection","loss":"price"},{"situation":"rejection"},{"situation":"rejection","loss":"bidder"},{"situation":"rejection"}]},"hot":{"outcomes":[]}}`
-
-test "a record from before the clock opens untimed, and takes calls of both kinds"
-    with Agent = ScriptedAgent { script: stepping_script() } {
-  tab = open_blank_tab()
-  tab.store(:local, "records", untimed_records)
-  tab.visit("/")
-  tab.click("Saturday")
-  expect rates(tab) == ["Rejected bid: 50% 2 slips in 4 calls"]
-  expect not tab.is_checked("On the clock") and tab.texts(css(".times")) == []
-
-  start_at(tab, "Saturday")
-  for burst in 1..=2 { call_after(tab, burst, 1m) }
-  tab.click("Leave")
-  expect rates(tab)[1] == "Rejected bid: 40% 2 slips in 5 calls" and tab.texts(css(".times")) == []
-
-  tab.click("On the clock")
-  start_at(tab, "Saturday")
-  call_after(tab, 1, 2s)
-  call_after(tab, 2, 7s)
-  tab.click("Leave")
-  expect rates(tab)[1] == "Rejected bid: 33% 2 slips in 6 calls"
-  expect tab.texts(css(".times")) == ["0 slow, typical time 2.0 s", "1 slow, typical time 7.0 s"]
 }

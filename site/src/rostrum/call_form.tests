@@ -10,6 +10,73 @@ import ../voices { FakeVoices, Voices }
 
 with test_tabs, Agent = ScriptedAgent { script: short_script() }, Voices = FakeVoices {}
 
+test "a whole call can be made from the keyboard" {
+  tab = take_bids()
+  listen(tab)
+  press_keys(tab, "880c890")
+  expect tab.texts(css("form small b")) == ["$880,000", "$890,000"] and tab.is_checked("Carla")
+  tab.press("enter")
+  expect tab.is_visible("Clean call. $880,000 with Carla.") and tab.is_focused("I have")
+}
+
+test "a bidder can be picked on the lawn" {
+  tab = take_bids()
+  tab.click("Effie, on the lawn")
+  expect tab.is_checked("Effie") and tab.is_focused("I have")
+}
+
+test "Ctrl+A in a field doesn't pick Anh" {
+  tab = take_bids()
+  tab.press("ctrl+a")
+  expect not tab.is_checked("Anh")
+  tab.press("a")
+  expect tab.is_checked("Anh")
+}
+
+test "an unfinished call isn't a slip, and the page says what's missing" {
+  tab = take_bids()
+  listen(tab)
+  tab.type("I have", "88o")
+  tab.click("Call it")
+  expect tab.count(css("small.danger")) == 3 and tab.is_focused("I have")
+  tab.type("I have", "880")
+  tab.press("enter")
+  expect tab.is_visible("Pick who holds the bid.") and tab.is_focused("Anh")
+  tab.press("c")
+  tab.type("Looking for", "$890,000")
+  tab.press("enter")
+  expect tab.is_visible("Clean call. $880,000 with Carla.")
+}
+
+test "a call without a next bid isn't marked or recorded" {
+  tab = take_bids()
+  call(tab, "880", "Carla", each("", "10"))
+  expect tab.texts(css("small.danger")) == ["Type a price, such as 845."]
+  expect tab.is_focused("Looking for")
+  expect tab.attribute(css(".progress"), "aria-label") == "0 of 4 called, 0 slips"
+  expect tab.stored(:local, "records") is none
+}
+
+test "Enter during a burst doesn't send a call or lose what's typed" {
+  tab = take_bids()
+  hear_first_shout(tab)
+  press_keys(tab, "870b880")
+  tab.press("enter")
+  listen(tab)
+  expect tab.value("I have") == "870" and tab.is_visible("Your call. Where does it stand?")
+}
+
+test "giving up shows the true position, and clears a half-typed call" {
+  tab = take_bids()
+  listen(tab)
+  tab.type("I have", "87")
+  tab.click("I've lost it")
+  expect tab.is_visible("You lost the price in plain bidding.")
+  expect tab.is_visible("It's $880,000 with Carla, looking for $890,000.")
+  tab.click("Carry on")
+  expect tab.value("I have") == "" and tab.is_focused("I have")
+}
+
 fn expect_first_call_is_clean(tab: BrowserTab) {
   listen(tab)
   press_keys(tab, "880c890")

@@ -2,10 +2,7 @@ import test_tabs { css, open_tab, wait }
 import ../agent { Agent }
 import ../rules/auction { Script }
 import ../rules/samples { at, says, short_script }
-import ../trainee {
-  Break, ScriptedAgent, board, call, hear_first_shout, interrupt, listen, press_keys, shouts,
-  start_at, take_bids,
-}
+import ../trainee { ScriptedAgent, board, call, listen, press_keys, shouts, take_bids }
 
 with test_tabs, Agent = ScriptedAgent { script: short_script() }
 
@@ -65,54 +62,6 @@ test "a clean call is confirmed, and the next burst follows by itself" {
     and not tab.is_checked("Carla")
   wait(2500ms)
   expect shouts(tab) == ["Dev Can we go in fives?"]
-}
-
-test "a whole call can be made from the keyboard" {
-  tab = take_bids()
-  listen(tab)
-  press_keys(tab, "880c890")
-  expect tab.texts(css("form small b")) == ["$880,000", "$890,000"] and tab.is_checked("Carla")
-  tab.press("enter")
-  expect tab.is_visible("Clean call. $880,000 with Carla.") and tab.is_focused("I have")
-}
-
-test "a bidder can be picked on the lawn" {
-  tab = take_bids()
-  tab.click("Effie, on the lawn")
-  expect tab.is_checked("Effie") and tab.is_focused("I have")
-}
-
-test "an unfinished call isn't a slip, and the page says what's missing" {
-  tab = take_bids()
-  listen(tab)
-  tab.type("I have", "88o")
-  tab.click("Call it")
-  expect tab.count(css("small.danger")) == 3 and tab.is_focused("I have")
-  tab.type("I have", "880")
-  tab.press("enter")
-  expect tab.is_visible("Pick who holds the bid.") and tab.is_focused("Anh")
-  tab.press("c")
-  tab.type("Looking for", "$890,000")
-  tab.press("enter")
-  expect tab.is_visible("Clean call. $880,000 with Carla.")
-}
-
-test "a call without a next bid isn't marked or recorded" {
-  tab = take_bids()
-  call(tab, "880", "Carla", each("", "10"))
-  expect tab.texts(css("small.danger")) == ["Type a price, such as 845."]
-  expect tab.is_focused("Looking for")
-  expect tab.attribute(css(".progress"), "aria-label") == "0 of 4 called, 0 slips"
-  expect tab.stored(:local, "records") is none
-}
-
-test "Enter during a burst doesn't send a call or lose what's typed" {
-  tab = take_bids()
-  hear_first_shout(tab)
-  press_keys(tab, "870b880")
-  tab.press("enter")
-  listen(tab)
-  expect tab.value("I have") == "870" and tab.is_visible("Your call. Where does it stand?")
 }
 
 test "after a slip the true position stays up, and the next call is marked from it" {
@@ -186,17 +135,6 @@ test "each rejected bid is shown with its own reason"
   expect board(tab) == ["$840,000", "Anh", "$5,000", "$845,000"]
 }
 
-test "giving up shows the true position, and clears a half-typed call" {
-  tab = take_bids()
-  listen(tab)
-  tab.type("I have", "87")
-  tab.click("I've lost it")
-  expect tab.is_visible("You lost the price in plain bidding.")
-  expect tab.is_visible("It's $880,000 with Carla, looking for $890,000.")
-  tab.click("Carry on")
-  expect tab.value("I have") == "" and tab.is_focused("I have")
-}
-
 test "holding Enter down doesn't skip the correction" {
   tab = take_bids()
   listen(tab)
@@ -228,43 +166,6 @@ test "the pips count the calls and the slips" {
   expect tab.count(css(".progress .clean:first-child + .slip + .now")) == 1
 }
 
-test "any interruption stops the crowd, and the burst is then heard from its start" {
-  tab = take_bids()
-  wait(3500ms)
-  expect shouts(tab) == ["Carla Another ten!"]
-  interrupt(tab, each(Break.all))
-  wait(1m)
-  expect tab.is_visible("Paused") and shouts(tab) == []
-  expect board(tab) == ["$860,000", "Anh", "$10,000", "$870,000"]
-  tab.click("Resume")
-  wait(1100ms)
-  expect shouts(tab) == ["Bruce Yes!"]
-  call(tab, "880", "Carla", "890")
-  expect tab.is_visible("Clean call. $880,000 with Carla.")
-}
-
-test "a pause just after a clean call doesn't ask for that call again" {
-  tab = take_bids()
-  call(tab, "880", "Carla", "890")
-  tab.press("escape")
-  wait(1m)
-  tab.press("escape")
-  call(tab, "885", "Dev", "890")
-  expect tab.attribute(css(".progress"), "aria-label") == "2 of 4 called, 0 slips"
-}
-
-test "leaving keeps the calls that were made, and nothing else" {
-  tab = take_bids()
-  call(tab, "880", "Carla", "890")
-  listen(tab)
-  press_keys(tab, "88d")
-  tab.press("escape")
-  tab.click("Leave")
-  expect tab.texts(css(".rate")) == ["0% 0 slips in 1 call"]
-  start_at(tab, "Saturday")
-  expect tab.value("I have") == "" and not tab.is_checked("Dev")
-}
-
 test "a double click doesn't skip the correction" {
   tab = take_bids()
   tab.resize(1280, 800)
@@ -277,12 +178,4 @@ test "a double click doesn't skip the correction" {
   expect tab.is_visible("You lost the price in plain bidding.")
   expect tab.bounding_box("Carry on").overlaps(call_button)
   expect tab.attribute(css(".progress"), "aria-label") == "1 of 4 called, 1 slip"
-}
-
-test "Ctrl+A in a field doesn't pick Anh" {
-  tab = take_bids()
-  tab.press("ctrl+a")
-  expect not tab.is_checked("Anh")
-  tab.press("a")
-  expect tab.is_checked("Anh")
 }

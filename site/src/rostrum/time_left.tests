@@ -43,6 +43,18 @@ test "the time left is by the fields in a window that has room for them" {
   expect is_by_the_fields(tab) and is_in_window(tab, role(:timer), frame)
 }
 
+test "the time left is in a phone's window, just above the price" {
+  set_time_limit(120s)
+  (width, height) = each((320, 568), (390, 370))
+  tab = take_bids(is_timed: true)
+  tab.resize(width, height)
+  listen(tab)
+  (clock, field) = (tab.bounding_box(role(:timer)), tab.bounding_box(css("#price")))
+  expect 0.0 <= clock.y and field.y + field.height <= F64(height)
+  expect 0.0 <= field.y - (clock.y + clock.height) < 8.0
+  expect field.x < clock.x and clock.x + clock.width <= field.x + field.width
+}
+
 // A learner's shouts take the least room in the first burst, and the most in the last.
 const short_and_tall = Script {
   opening: at(1_170_000, :finn, 2_500),
