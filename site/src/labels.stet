@@ -3,8 +3,8 @@ import icons { Icon }
 import ./rules/amounts { in_figures }
 import ./rules/auction { Situation }
 import ./rules/bidding { Ruling }
-import ./rules/drill { Mark }
 import ./rules/hindsight { fault_words }
+import ./rules/mark { Mark }
 import ./rules/timing { in_seconds }
 
 pub table title(situation: Situation) -> Str {

@@ -3,8 +3,8 @@ import ../labels { SituationIcon, heard_twice, occasion, ruling_words, time_word
 import ../rules/amounts { in_figures }
 import ../rules/auction { Burst }
 import ../rules/bidding { Position }
-import ../rules/drill { Mark }
 import ../rules/hindsight { explain }
+import ../rules/mark { Mark }
 import ../rules/marking { Call }
 import ../rules/wording { words_of }
 

@@ -4,7 +4,8 @@ import widgets/tabs
 import ../labels { SituationIcon, title }
 import ../rules/amounts { in_brief, in_figures }
 import ../rules/auction { Situation }
-import ../rules/drill { Drill, Mark }
+import ../rules/drill { Drill }
+import ../rules/mark { Mark }
 import ./plot { plot }
 import ./review { Review }
 

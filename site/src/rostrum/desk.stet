@@ -4,7 +4,8 @@ import ../labels { time_ran_out }
 import ../report/review { Review }
 import ../rules/amounts { in_figures }
 import ../rules/bidding { Position }
-import ../rules/drill { Drill, Mark }
+import ../rules/drill { Drill }
+import ../rules/mark { Mark }
 import ../session
 import ./call_form { CallForm }
 import ./status_line { StatusLine }

@@ -1,6 +1,7 @@
 // How far the auction has got, with a pip for each burst. Without prompts, a pip doesn't say how
 // its call went.
-import ../rules/drill { Drill, Mark }
+import ../rules/drill { Drill }
+import ../rules/mark { Mark }
 
 pub view Progress(drill: Drill) {
   <div class="progress" role="img" aria-label={summary(drill)}>

@@ -1,7 +1,8 @@
 // The line above the fields, which gives the verdict on a call or says whose turn it is.
 import ../labels { heard_twice, time_ran_out, time_words }
 import ../rules/amounts { in_figures }
-import ../rules/drill { Drill, Mark }
+import ../rules/drill { Drill }
+import ../rules/mark { Mark }
 
 data Status {
   words: Text,

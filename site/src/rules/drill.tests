@@ -1,6 +1,7 @@
 import ./auction { Script, Situation }
 import ./bidding { Bidder, Offer }
 import ./composer { compose }
+import ./marking { Loss }
 import ./mix { mix_for }
 import ./record { Record }
 import ./samples { at, says, short_auction, short_script }

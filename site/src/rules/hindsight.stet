@@ -2,7 +2,7 @@
 import ./amounts { in_figures }
 import ./auction { Burst, Line, hundred_thousand }
 import ./bidding { Bidder, Fault }
-import ./drill { Mark }
+import ./mark { Mark }
 import ./marking { Call }
 
 pub table fault_words(fault: Fault) -> Str {
@@ -23,7 +23,7 @@ pub fn explain(mark: Mark) -> Text {
 
 // What follows "as if", when a price or a bidder was lost to the old step.
 fn old_step_words(mark: Mark) -> Text? {
-  if not mark.has_old_step() { return none }
+  if not mark.shows_old_step() { return none }
   (was, now) = (in_figures(try mark.old_step), in_figures(mark.burst.end.step))
   if mark.burst.lines.last_where(Line.changes_step) is some(request) {
     "you'd missed {request.shout.bidder.label}'s request for a step. It went from {was} to {now}."
@@ -94,7 +94,7 @@ fn explain_step(mark: Mark, call: Call) -> Text {
   step = in_figures(mark.burst.end.step)
   ask = call.ask else return "You hadn't typed a next bid that could be read. The step is {step}."
   added = ask - mark.burst.end.price
-  if mark.has_old_step() {
+  if mark.shows_old_step() {
     verb = if added == mark.burst.start.step { "kept" } else { "went back to" }
     return "You {verb} the old step of {in_figures(added)}. It's now {step}."
   }
