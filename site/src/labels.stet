@@ -22,6 +22,14 @@ pub table occasion(situation: Situation) -> Str {
   :plain       => "in plain bidding"
 }
 
+// This ends a sentence such as "The next auction leans on…".
+pub table topic(situation: Situation) -> Str {
+  :step_change => "changes of step"
+  :rejection   => "rejected bids"
+  :crossing    => "crossing a hundred thousand"
+  :plain       => "plain bidding"
+}
+
 pub const heard_twice = "Heard twice, so it's not in your record."
 pub const time_ran_out = "Time ran out."
 

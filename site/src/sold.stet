@@ -1,14 +1,13 @@
 // The screen after the hammer falls.
-import ./labels { listed }
+import ./labels { listed, topic }
 import ./lawn/lawn { Lawn }
 import ./record_book
 import ./report/timeline { Timeline }
 import ./report/weak_spots { WeakSpots }
 import ./rules/amounts { in_figures }
-import ./rules/auction { Situation }
 import ./rules/drill { Drill }
 import ./rules/marking { Loss }
-import ./rules/mix { burst_count, mix_for }
+import ./rules/mix { favored_in, mix_for }
 import ./rules/record { Record }
 import ./saved
 import ./session
@@ -55,16 +54,7 @@ fn times_lost(drill: Drill, loss: Loss) -> Text? {
 }
 
 fn outlook(record: Record) -> Text {
-  mix = mix_for(record)
-  even_share = burst_count / Situation.all.size
-  favored = Situation.all.filter(situation => mix.count(it => it == situation) > even_share)
+  favored = favored_in(mix_for(record))
   if favored.is_empty() { return "The next auction is an even mix." }
   "The next auction leans on {listed(favored.map(it => Text(topic(it))))}."
-}
-
-table topic(situation: Situation) -> Str {
-  :step_change => "changes of step"
-  :rejection   => "rejected bids"
-  :crossing    => "crossing a hundred thousand"
-  :plain       => "plain bidding"
 }

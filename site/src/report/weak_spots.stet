@@ -4,7 +4,7 @@ import ../labels { SituationIcon, listed, occasion, title }
 import ../record_book
 import ../rules/auction { Situation }
 import ../rules/marking { Loss }
-import ../rules/mix { burst_count, mix_for }
+import ../rules/mix { burst_count, bursts_of, favored_in, mix_for }
 import ../rules/pace { Pace }
 import ../rules/record { Record, calls_kept }
 import ../rules/timing { in_seconds }
@@ -51,7 +51,7 @@ pub view WeakSpots() {
     </header>
     <ul class="cards">
       for situation in Situation.all {
-        <Card record={@record} situation={situation} bursts={@mix.count(it => it == situation)}/>
+        <Card record={@record} situation={situation} bursts={bursts_of(@mix, situation)}/>
       }
     </ul>
   </section>
@@ -64,9 +64,7 @@ fn finding(record: Record, mix: [Situation]) -> Text {
 
   weakest = record.weakest()
   if weakest.is_empty() {
-    is_even =
-      Situation.all.all(kind => mix.count(it => it == kind) * Situation.all.size == mix.size)
-    if not is_even { return "No slips in your latest calls." }
+    if not favored_in(mix).is_empty() { return "No slips in your latest calls." }
     return "No slips in your latest calls, so the next auction is an even mix."
   }
 

@@ -7,6 +7,7 @@ pub const burst_count = 12
 // Every situation keeps coming up, or the record could never show that it had got worse.
 const least_of_each = 2
 
+// The claims go by these two, which the code doesn't share.
 spec fn rate(record: Record, situation: Situation) -> Int { record.tally(situation).trouble() }
 spec fn bursts(mix: [Situation], situation: Situation) -> Int { mix.count(it => it == situation) }
 
@@ -49,6 +50,19 @@ pub fn mix_for(record: Record) -> List<Situation> {
   prove every situation: Situation { rates[Int(situation)] == record.tally(situation).trouble() }
   prove every situation: Situation { shares[Int(situation)] == mix.count(it => it == situation) }
   mix
+}
+
+pub fn bursts_of(mix: [Situation], situation: Situation) -> Int { mix.count(it => it == situation) }
+
+// The situations that get more than an even share. The mix is even just when there are none.
+pub fn favored_in(mix: [Situation]) -> List<Situation> {
+  claim every situation: Situation { result.has(situation) == (bursts(mix, situation) > 3) }
+  claim if mix.size == 12 {
+    result.is_empty() == every situation: Situation { bursts(mix, situation) == 3 }
+  }
+
+  proof counts_add_up(mix)
+  Situation.all.filter(situation => bursts_of(mix, situation) > burst_count / Situation.all.size)
 }
 
 // A weak spot isn't passed over. The worst gets more bursts than any other where the trainee has
