@@ -84,7 +84,7 @@ view Card(record: Record, situation: Situation, bursts: Int) {
       <p class="muted">{description(situation)}</p>
     } else {
       <p class="rate">
-        <b>"{@tally.percent()}%"</b>
+        <b>"{@tally.slip_percent()}%"</b>
         " {@tally.slips.with_noun("slip", "slips")} in {@tally.calls.with_noun("call", "calls")}"
       </p>
       <div class="calls" role="img" aria-label="Your last {calls_kept} calls at most, oldest first">

@@ -29,7 +29,11 @@ task clear_at_first_shout {
   run while session.current?.stage == :listening(1)
 
   clear()
-  if Window.find("#ask", "id") is [(_, true)] { Window.focus("price") }
+  if has_focus("#ask") { Window.focus("price") }
+}
+
+fn has_focus(selector: Str) -> Bool {
+  Window.find(selector, "id").any(((_, is_focused)) => is_focused)
 }
 
 pub fn pick(bidder: Bidder) {

@@ -1,4 +1,4 @@
-// How far the auction has got, with a pip for each burst. Without prompts, a pip doesn't say how
+// How far the auction has got, with a dot for each burst. Without prompts, a dot doesn't say how
 // its call went.
 import ../rules/drill { Drill }
 import ../rules/mark { Mark }

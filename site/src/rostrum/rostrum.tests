@@ -156,7 +156,7 @@ test "a learner keeps the board and the shouts, and is told which aren't accepte
   expect shouts(tab) == ["Effie Eight ninety-two!", "Finn Two more! Rejected: under the step"]
 }
 
-test "the pips count the calls and the slips" {
+test "the dots count the calls and the slips" {
   tab = take_bids()
   expect tab.attribute(css(".progress"), "aria-label") == "0 of 4 called, 0 slips"
   call(tab, "880", "Carla", "890")

@@ -8,7 +8,7 @@ pub const burst_count = 12
 const least_of_each = 2
 
 // The claims go by these two, which the code doesn't share.
-spec fn rate(record: Record, situation: Situation) -> Int { record.tally(situation).trouble() }
+spec fn trouble(record: Record, situation: Situation) -> Int { record.tally(situation).trouble() }
 spec fn bursts(mix: [Situation], situation: Situation) -> Int { mix.count(it => it == situation) }
 
 // The situation of each burst, in no particular order.
@@ -25,29 +25,32 @@ pub fn mix_for(record: Record) -> List<Situation> {
     }
   }
 
-  // The four spare bursts go in proportion to the rates, each plus one. No situation holds a spare
-  // that another has a better right to, which settles the mix, apart from ties.
+  // The four spare bursts go in proportion to the troubles, each plus one. No situation holds a
+  // spare that another has a better right to, which settles the mix, apart from ties.
   claim every holder: Situation {
     every other: Situation {
-      (rate(record, other) + 1) * (bursts(result, holder) - 2)
-        <= (rate(record, holder) + 1) * (bursts(result, other) - 1)
+      (trouble(record, other) + 1) * (bursts(result, holder) - 2)
+        <= (trouble(record, holder) + 1) * (bursts(result, other) - 1)
     }
   }
 
-  rates: [Percent; 4] = [
+  troubles: [Percent; 4] = [
     record.tally(:step_change).trouble(),
     record.tally(:rejection).trouble(),
     record.tally(:crossing).trouble(),
     record.tally(:plain).trouble(),
   ]
-  shares = share_out(rates)
+  shares = share_out(troubles)
   mix = List.filled(shares[0], Situation.step_change)
     + List.filled(shares[1], Situation.rejection)
     + List.filled(shares[2], Situation.crossing)
     + List.filled(shares[3], Situation.plain)
 
-  // The rates and the shares are both in the order in which the situations are declared.
-  prove every situation: Situation { rates[Int(situation)] == record.tally(situation).trouble() }
+  // The troubles and the shares are both in the order in which the situations are declared.
+  prove every situation: Situation {
+    troubles[Int(situation)] == record.tally(situation).trouble()
+  }
+
   prove every situation: Situation { shares[Int(situation)] == mix.count(it => it == situation) }
   mix
 }
@@ -68,29 +71,34 @@ pub fn favored_in(mix: [Situation]) -> List<Situation> {
 // A weak spot isn't passed over. The worst gets more bursts than any other where the trainee has
 // well under half the trouble. If it's the only one, it gets half the auction.
 pub proof fn worst_spot_is_drilled(record: Record, worst: Situation, other: Situation) {
-  require every situation: Situation { rate(record, situation) <= rate(record, worst) }
+  require every situation: Situation { trouble(record, situation) <= trouble(record, worst) }
 
   spec mix = mix_for(record)
-  claim if rate(record, worst) > 2 * rate(record, other) + 1 {
+  claim if trouble(record, worst) > 2 * trouble(record, other) + 1 {
     bursts(mix, worst) > bursts(mix, other)
   }
 
-  claim if rate(record, worst) >= 5
-      and every it: Situation { it == worst or rate(record, it) == 0 } {
+  claim if trouble(record, worst) >= 5
+      and every it: Situation { it == worst or trouble(record, it) == 0 } {
     bursts(mix, worst) == 6
   }
 
   counts_add_up(mix)
   prove every it: Situation {
-    keeps_up(rate(record, worst), bursts(mix, worst), rate(record, it), bursts(mix, it))
+    keeps_up(trouble(record, worst), bursts(mix, worst), trouble(record, it), bursts(mix, it))
   } by {
-    proportion_keeps_up(rate(record, worst), bursts(mix, worst), rate(record, it), bursts(mix, it))
+    proportion_keeps_up(
+      trouble(record, worst),
+      bursts(mix, worst),
+      trouble(record, it),
+      bursts(mix, it),
+    )
   }
 }
 
 // Nor is one made up.
 pub proof fn even_record_gets_even_mix(record: Record, situation: Situation) {
-  require every other: Situation { rate(record, other) == rate(record, situation) }
+  require every other: Situation { trouble(record, other) == trouble(record, situation) }
 
   claim bursts(mix_for(record), situation) == 3
 
@@ -99,12 +107,12 @@ pub proof fn even_record_gets_even_mix(record: Record, situation: Situation) {
   prove every a: Situation {
     every b: Situation { bursts(mix, b) <= bursts(mix, a) + 1 }
   } by {
-    proportion_keeps_up(rate(record, a), bursts(mix, a), rate(record, b), bursts(mix, b))
+    proportion_keeps_up(trouble(record, a), bursts(mix, a), trouble(record, b), bursts(mix, b))
   }
 }
 
-// What sharing in proportion means for the bursts of a higher rate and a lower one. It's here with
-// no products in it, which is the form that the proofs above need.
+// What sharing in proportion means for the bursts of a higher trouble and a lower one. It's here
+// with no products in it, which is the form that the proofs above need.
 spec fn keeps_up(high: Int, high_bursts: Int, low: Int, low_bursts: Int) -> Bool {
   low_bursts <= high_bursts + 1
     and (high <= 2 * low + 1 or high_bursts == 2 or low_bursts < high_bursts)
@@ -128,22 +136,21 @@ proof fn counts_add_up(mix: [Situation]) {
 
 type Percent = Int where 0 <= it <= 100
 
-// Deals the spare bursts one at a time, each to the situation that has the highest rate of trouble
-// for the spares that it would then hold. Adding one to each rate gives an even mix to a trainee
-// who has no trouble.
-fn share_out(rates: [Percent; 4]) -> [Int; 4] {
+// Deals the spare bursts one at a time, each to the situation that has the most trouble for the
+// spares that it would then hold. Adding one to each gives an even mix to a trainee who has none.
+fn share_out(troubles: [Percent; 4]) -> [Int; 4] {
   claim result[0] + result[1] + result[2] + result[3] == 12
   claim every i in 0..4 { result[i] >= 2 }
 
   claim every i in 0..4 {
     every j in 0..4 {
-      if rates[i] > rates[j] { result[i] >= result[j] }
+      if troubles[i] > troubles[j] { result[i] >= result[j] }
     }
   }
 
   claim every i in 0..4 {
     every j in 0..4 {
-      (rates[j] + 1) * (result[i] - 2) <= (rates[i] + 1) * (result[j] - 1)
+      (troubles[j] + 1) * (result[i] - 2) <= (troubles[i] + 1) * (result[j] - 1)
     }
   }
 
@@ -152,17 +159,17 @@ fn share_out(rates: [Percent; 4]) -> [Int; 4] {
     invariant spares[0] + spares[1] + spares[2] + spares[3] == dealt
     invariant every i in 0..4 {
       every j in 0..4 {
-        (rates[j] + 1) * spares[i] <= (rates[i] + 1) * (spares[j] + 1)
+        (troubles[j] + 1) * spares[i] <= (troubles[i] + 1) * (spares[j] + 1)
       }
     }
 
     var neediest = 0
     for i in 1..4 {
       invariant every j in 0..i {
-        (rates[j] + 1) * (spares[neediest] + 1) <= (rates[neediest] + 1) * (spares[j] + 1)
+        (troubles[j] + 1) * (spares[neediest] + 1) <= (troubles[neediest] + 1) * (spares[j] + 1)
       }
 
-      if (rates[i] + 1) * (spares[neediest] + 1) > (rates[neediest] + 1) * (spares[i] + 1) {
+      if (troubles[i] + 1) * (spares[neediest] + 1) > (troubles[neediest] + 1) * (spares[i] + 1) {
         neediest = i
       }
     }

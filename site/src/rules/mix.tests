@@ -1,8 +1,8 @@
 import ./record { Outcome }
 
-test "a trainee with no slips gets an even mix" { expect share_out([0, 0, 0, 0]) == [3, 3, 3, 3] }
+test "a trainee with no trouble gets an even mix" { expect share_out([0, 0, 0, 0]) == [3, 3, 3, 3] }
 
-test "spare bursts go in proportion to the rates of slips" {
+test "spare bursts go in proportion to the trouble" {
   expect share_out([0, 5, 0, 0]) == [2, 6, 2, 2]
   expect share_out([70, 0, 30, 0]) == [5, 2, 3, 2]
   expect share_out([50, 50, 0, 0]) == [4, 4, 2, 2]

@@ -19,8 +19,8 @@ pub Outcome is Json
 
 pub data Tally { calls: Size, slips: Size, slow: Size = 0 } where slips + slow <= calls
 
-// Rounded to the nearest whole number, with a half going up.
-pub fn Tally.percent(self) -> Int {
+// Each percentage is of the calls, rounded to the nearest whole number, with a half going up.
+pub fn Tally.slip_percent(self) -> Int {
   claim 0 <= result <= 100
   claim if @calls == 0 {
     result == 0
@@ -56,7 +56,7 @@ pub fn Tally.trouble(self) -> Int {
   }
 
   // Someone who's never slow is drilled on their slips alone, and slow calls never hide a slip.
-  claim if @slow == 0 { result == @percent() } else { result >= @percent() }
+  claim if @slow == 0 { result == @slip_percent() } else { result >= @slip_percent() }
 
   nearest_percent(2 * @slips + @slow, 2 * @calls)
 }
@@ -137,25 +137,25 @@ pub fn Record.note(edit self, outcome: Outcome) {
   @outcomes.push(outcome)
 }
 
-// The situations that tie for the highest rate of slips. There are none until there's a slip.
+// The situations that tie for the highest percentage of slips. There are none until there's a slip.
 pub fn Record.weakest(self) -> List<Situation> {
   claim every situation: Situation {
-    spec rate = @tally(situation).percent()
+    spec percent = @tally(situation).slip_percent()
     result.has(situation)
-      == (rate > 0 and every other: Situation { @tally(other).percent() <= rate })
+      == (percent > 0 and every other: Situation { @tally(other).slip_percent() <= percent })
   }
 
-  worst = Situation.all.map(situation => @tally(situation).percent()).max() else 0
-  Situation.all.filter(situation => worst > 0 and @tally(situation).percent() == worst)
+  worst = Situation.all.map(situation => @tally(situation).slip_percent()).max() else 0
+  Situation.all.filter(situation => worst > 0 and @tally(situation).slip_percent() == worst)
 }
 
-// The situations that tie for the highest rate of slow calls. There are none until there's one.
+// The situations that tie for the highest percentage of slow calls, if there are any.
 pub fn Record.slowest(self) -> List<Situation> {
   claim every situation: Situation {
-    spec rate = @tally(situation).slow_percent()
+    spec percent = @tally(situation).slow_percent()
     result.has(situation)
       == (@tally(situation).slow > 0
-        and every other: Situation { @tally(other).slow_percent() <= rate })
+        and every other: Situation { @tally(other).slow_percent() <= percent })
   }
 
   worst = Situation.all.map(situation => @tally(situation).slow_percent()).max() else 0

@@ -9,7 +9,7 @@ test "the weakest situation goes by the rate of slips, and not by their number" 
   note_many(edit record, :crossing, :price, 2)
   note_many(edit record, :crossing, none, 1)
   expect record.tally(:rejection) == Tally { calls: 12, slips: 3 }
-  expect record.tally(:crossing).percent() == 67
+  expect record.tally(:crossing).slip_percent() == 67
   expect record.losses(:rejection, :bidder) == 3 and record.losses(:rejection, :price) == 0
   expect record.weakest() == [:crossing]
 }

@@ -1,4 +1,4 @@
-// A short auction that was worked out by hand, for the other tests to share.
+// Two short auctions that were worked out by hand, for the other tests to share.
 import ./auction { Auction, Script }
 import ./bidding { Bidder, Offer, Position, Shout }
 
@@ -6,6 +6,7 @@ pub fn says(bidder: Bidder, offer: Offer) -> Shout { Shout { bidder, offer } }
 
 pub fn at(price: Int, holder: Bidder, step: Int) -> Position { Position { price, holder, step } }
 
+// An auction with one burst of each situation.
 pub fn short_script() -> Script {
   Script {
     opening: at(860_000, :anh, 10_000),
