@@ -1,71 +1,130 @@
 # Calling the Next Bid
 
-A drill for home auctioneers. A drawn crowd throws bids at you in twelve short bursts, and after
-each you type the standing price, pick who holds it and ask for the next bid. The page notes whether
-your slips follow a change of step, a rejected bid or a crossing into the next hundred thousand, and
-builds the next auction around them.
+This page is a drill for home auctioneers. A drawn crowd throws bids at you in twelve short bursts,
+and after each you type the standing price, pick who holds it and ask for the next bid. The page
+finds the moments when you slip, and builds your next auction around them. It has no server, and
+your records stay in the browser.
 
-It's written in Stet, whose pages are experimental, and it has only been tried in Chromium. There's
-no server, and your records stay in the browser.
+## Running it
 
-    stet run --watch    # serves it at http://127.0.0.1:8080, with Node 22.15 or later
+You need Stet, and Node 22.15 or later. A few of the tests need Chromium too.
+
+    stet run --watch    # serves the page at http://127.0.0.1:8080
     stet prove          # proves the claims
-    stet test           # runs the tests, a few of them in Chromium; --scripts adds test/
+    stet test           # runs the tests, and --scripts adds those in test/
     stet release        # writes the site to site/dist
 
-## Using it
+## Calling an auction
 
-Type a call as `845` `C` `850` `Enter`, or click the fields and the crowd. `842.5` is $842,500 and
-`1005` is $1,005,000, and each field shows how it's being read. `Esc` pauses, as does opening the
-house rules or hiding the tab, and the burst then starts again, with empty fields. If a shout had
-come out, its call then stays out of your record. Voices has the browser read the shouts aloud.
-Calls are timed if "On the clock" is switched on, beside the choice of pace. "No prompts", next to
-it, has you carry the position from one burst to the next.
+Choose a pace, press "Start the auction", read the opening bid and press "Take bids". Start at
+Learner, where the shouts stay up with their rulings. At Saturday and Hot market they come and go,
+and you rule on them from memory. "On the clock" times your calls, "No prompts" has you carry the
+position from one burst to the next, and "Voices" reads the shouts aloud. `Esc` pauses.
 
-At the Learner pace the shouts stay up, with the rejected ones marked, and so does the last true
-position. At Saturday and Hot market, the shouts come and go, and you rule on them from memory. At
-any pace, the true position stays up for the whole burst after a slip. Each shout comes up in a new
-bubble, even if it repeats the last, and with reduced motion that fades in rather than pops. In a
-short window, the page scrolls to each shout, and back to the fields for a call from memory.
+Here is one burst. The board shows the position, which is the price, its holder and the step. It
+stands at **$840,000 with Anh, in steps of $5,000**.
 
-## Its rules
+1. Bruce shouts "Here!" That's a nod, which bids one step, so he holds it at $845,000.
+2. Carla asks "Can we go in twos?" That isn't a bid, and it makes the step $2,000.
+3. You type `845` `B` `847` `Enter`, for the price, the holder's initial and the next bid. You could
+   click the fields and the crowd instead.
+4. The verdict is "Clean call. $845,000 with Bruce."
 
-The brief leaves these open, so they were decided here or by the owner's tickets.
+Had you asked for `850`, a correction would say "You lost the step after a change of step." The
+page makes up each auction afresh, so yours will differ, but this command plays that very burst and
+prints the screen:
+
+    stet eval site/src/on_the_clock.tests \
+      'tab = take_bids(); listen(tab); press_keys(tab, "845b847"); tab.press("enter")'
+
+## The rules
+
+SPEC.md is a short brief, and these rules settle what it leaves open. A *moment* is a change of
+step, a rejected bid, a crossing into the next hundred thousand, or else plain bidding. A moment, a
+kind of burst and the code's `Situation` are one idea.
+
+### What must always hold
+
+- The standing price follows exactly from the accepted bids, in whole dollars. A rejected bid never
+  changes the price or its holder.
+- After any slip, recorded or not, the true position is shown, so one mistake is charged only once.
+- A slip is never put down to a moment that hasn't yet come up in its auction.
+- Each call that's marked on a first hearing is recorded exactly once, under one moment and at its
+  own pace, and no other call is. That includes giving up.
+- Only a marked call or a confirmed clearing changes a record.
+- A record with no slow calls is planned by its percentages of slips.
+- A trainee is timed only while a call is due and the auction is running. Shouts, verdicts,
+  corrections and breaks never count.
+- The clock never turns a right call into a slip, or has a burst marked twice.
+- With "No prompts" off, or at Learner, an auction has all of its prompts.
+- The same call, made in the same time, is marked and recorded alike with "No prompts" on or off.
+
+### Settings
+
+- "On the clock" and "No prompts" start off, and are remembered. An auction keeps the pace and the
+  switches that it started with. "No prompts" applies only at Saturday and Hot market.
+
+### Bids
 
 - A nod bids one step. A raise or a full price bids its own amount, and leaves the step alone.
-- A bid is rejected if it adds less than the step, or comes from whoever holds the price. The
-  holder is told it's their own bid, whatever its amount.
+- A bid is rejected if it adds less than the step, or comes from the holder. The holder is told it's
+  their own bid, whatever its amount.
 - A request for a new step is always granted, and isn't a bid.
-- A wrong call is one slip, charged to the first of price, bidder and step that's wrong. Giving up
-  loses the price. A call that's blank or can't be read isn't marked, unless its time is up.
-- At every burst's first shout the fields are emptied, with nobody picked and nothing flagged, and
-  the next digit goes into "I have". What's typed from then on is kept.
-- A comma or a space in a price has to set off thousands, so `842,5` can't be read.
-- The old step is the one that stood just before the auction's latest change of step, however many
-  bursts ago that was. A slip that's charged to the step, and added exactly the old step, is put
-  down to a change of step alone, whatever its burst had. Its correction and its review name both
-  steps. The chart's icons show what came up in each burst.
-- A call is in the old step if its price, holder and next bid are all exactly what comes of
-  following the burst from its true starting price and holder, with the old step in force throughout
-  and any request ignored. That slip is put down to a change of step alone too, and is still charged
-  to the first thing that's wrong. A lost price or bidder is explained "as if the step were still"
-  the old one, or as a missed request in the burst that changed the step. A call that only partly
-  fits isn't traced to the old step, and calls that are already saved stay as they are.
-- Any other call is put down to the moment in its own burst. Landing exactly on a hundred thousand
-  counts as crossing it, and asking for one doesn't. A burst is composed with one moment at most.
-  If it ever had more, a change of step would count first, and then a rejected bid.
-- A burst is heard twice when any break restarts it after its first shout has come out. Its call is
-  marked, corrected and scored, but isn't recorded, clean or not, at any pace. The pause notice, the
-  verdict and the review all say so. A break before the first shout, or between bursts, is free.
-- Each pace has its own record, of your last 20 calls after each moment, and in plain bidding. Each
-  of those four gets two bursts of that pace's next auction, and four more are shared by
-  trouble. A call goes to the pace that its auction was started at.
-- "Where you slip", and what's said of the next auction after a sale, are about the chosen pace.
-  Clearing empties just the pace that its question names.
-- A record that was saved before each pace had its own is the starting record of all three.
-- Each call is saved as it's marked. Leaving or reloading ends the auction, and keeps its calls.
+- Each shout comes up in a new bubble, even if it repeats the last. With reduced motion it fades in.
 
-These are the rules of the clock.
+### Calls and slips
+
+- `842.5` is $842,500 and `1005` is $1,005,000, and each field shows how it's being read. A comma or
+  a space has to set off thousands, so `842,5` can't be read.
+- At a burst's first shout the form is emptied, with nobody picked and nothing flagged, and the next
+  digit goes into "I have". What's typed from then on is kept.
+- A call with a part that's blank or can't be read isn't marked, unless its time is up.
+- A wrong call is one slip, charged to the first of price, bidder and step that's wrong. Giving up
+  loses the price.
+
+### What a call is put down to
+
+- A slip that shows the old step is put down to a change of step alone, whatever its burst had. The
+  old step is the one from just before the auction's latest change, however long ago that was. A
+  lost step shows it by adding exactly that much. A lost price or bidder shows it only if the whole
+  call is what the burst comes to from its true start, with the old step in force and any request
+  ignored.
+- The explanation of such a slip names both steps. For a lost price or bidder it says "as if the
+  step were still" the old one, or that you missed the request, if that was in this burst.
+- Any other call is put down to the moment in its own burst, which is what the chart's icons always
+  show. Landing exactly on a hundred thousand crosses it, and asking for one doesn't.
+- A burst is composed with one moment at most. If it ever had more, a change of step would count
+  first, and then a rejected bid.
+
+### After a call
+
+- With prompts, a clean call gets a verdict and a slip gets a correction, and both give a timed
+  call's time. The dots show how each call went.
+- Without prompts, every call gets just "Called.", with "Time ran out." and the note on hearing a
+  burst twice where those apply. The dots show only how far you've got, to a screen reader too.
+- A correction waits for "Carry on". Otherwise the auction moves on after 1.4 seconds.
+- After the sale, each call has a review, with its time if it was timed.
+
+### The board
+
+- At Learner, the last true position is always up.
+- At the other paces, the board goes blank at a burst's first shout. With prompts it comes back when
+  the call is marked, and without them it stays blank after a clean call.
+- After a slip, it's up in any case until the next call is marked. Without prompts, a screen reader
+  is told the position too, and a short window scrolls to it.
+- In a short window, the page scrolls to each shout, and back to the fields for a call from memory.
+
+### Breaks
+
+- Pause, `Esc`, opening the house rules and hiding the tab are all breaks. None of them pauses the
+  briefing or a correction, which are waiting already.
+- A break puts the position to go on from on the board, at least until the next shout. A burst that
+  was under way starts again, with an empty form and a fresh clock.
+- If a shout had come out, that burst is heard twice. Its call is marked and scored like any other,
+  but isn't recorded. The pause notice, the verdict or correction, and the review all say so. A
+  break before the first shout, or between bursts, is free.
+
+### The clock
 
 | Pace | Slow from | Time's up at |
 |-|-|-|
@@ -73,163 +132,94 @@ These are the rules of the clock.
 | Saturday | 5.0 s | 10.0 s |
 | Hot market | 4.0 s | 8.0 s |
 
-- The switch starts off, and is remembered. An auction keeps the setting that it started with.
 - A call's time runs from when "Call it" becomes available until it's marked, rounded down to a
-  tenth of a second. The verdict or correction and the review give the time taken. After a break,
-  the restarted burst's call gets a fresh clock.
+  tenth of a second.
+- A clean call that reaches "Slow from" is slow, and is still clean. A slip or an untimed call is
+  never slow. The score counts slow calls, and the chart and the cards set them apart, as do the
+  dots if there are prompts.
 - The time left is wholly in the window as a call falls due. It's beside the fields, unless a
   learner's shouts keep those below the window. Then it's over the crowd, clear of the shouts and
-  the board, until the fields come into view. The smallest window that was tried is 320 by 300.
-- A clean call that reaches "Slow from" is slow, and is still clean. A slip or an untimed call is
-  never slow. The score counts slow calls, and the dots, the chart and the cards set them apart.
+  the board.
 - When time's up, the fields are marked as they stand, and the call's time is the limit. Anything
   blank or unreadable is wrong, and isn't quoted. If all three are right, it's clean and slow.
-- For a second after that, nothing presses "Carry on" or gets into the fields. The buttons at the
-  top of the page still work, including Leave, and so does `Esc`.
-- A recorded call keeps its time. Timed and untimed calls share a record, and calls that were saved
-  before there was a clock are untimed. A tab that still has the page from before the clock keeps
-  every call when it saves, but drops their times.
+- Without prompts, if both fields were empty and nobody was picked, the auction then pauses, even
+  after its last burst, and the notice adds "Time ran out." A field with a space in it isn't empty.
+- For a second after time's up, nothing gets into the form or presses "Carry on", and neither Enter
+  nor space presses that notice's Resume. A click on Resume, `Esc` and the top buttons work at once.
+
+### Records and the next auction
+
+- Each pace has its own record of your last 20 calls at each moment, timed or not, with their times.
+  A call is saved as it's marked, so leaving or reloading ends the auction and keeps its calls.
+- A moment's trouble is its slips plus half its slow calls, as a percentage of its calls. Every
+  percentage is the nearest whole one, with a half rounded up.
+- Each moment gets two bursts of that pace's next auction, whether the clock is on or off. The other
+  four go one at a time to the moment with the highest trouble plus one, divided by the extra bursts
+  that it would then have. Nothing promises an even mix unless each moment gets three.
+- "Where you slip", and what's said of the next auction, are about the chosen pace. Clearing empties
+  just the pace that its question names.
 - A card's percentage is of slips alone. If it has clean timed calls, it shows how many were slow,
   and their typical time, which is the middle one, or the longer of the two middle ones.
-- A kind's trouble is its slips plus half its slow calls, as the nearest whole percentage of its
-  calls, with a half rounded up. It plans the next auction whether the clock is on or off.
-- If there are slow calls, "Where you slip" names every kind that has the highest percentage of
-  them, rounded the same way. Nothing promises an even mix unless the plan is even.
-
-These are the rules of "No prompts". Where the ones above speak of a verdict, a correction or the
-dots, they give way to these.
-
-- The switch starts off, and is remembered. An auction keeps the setting that it started with. It
-  applies at Saturday and Hot market, and does nothing at Learner.
-- The opening stays on the board until the first shout. After a clean call, the board stays blank.
-- A break puts the position to go on from on the board, until the next shout.
-- After a slip, the true position is on the board until the next call is marked, as it is with
-  prompts. A screen reader is told it too, and a short window scrolls to it.
-- After every call, even a slip or giving up, the page says "Called.", without the call's figures or
-  its time. It adds "Time ran out." and the note on hearing a burst twice, where those apply. There's
-  no correction, and the auction moves on 1.4 seconds later.
-- When time runs out with both fields empty and nobody picked, the call is marked and recorded as
-  usual, and the auction then pauses at once, even after its last burst. The pause notice adds "Time
-  ran out.", and for a second neither Enter nor space presses Resume.
-- The dots show only how far the auction has got, to a screen reader too.
-- The time left still shows, and so does everything that comes after the sale.
-
-These must always hold.
-
-- Each call that's marked on a first hearing is recorded exactly once, under one moment and at its
-  own pace, and no other call is. That includes giving up.
-- Only a marked call or a confirmed clearing changes a record.
-- A slip is never put down to a moment that hasn't yet come up in its auction.
-- After any slip, recorded or not, the true position is shown, so one mistake is charged only once.
-- A trainee is timed only while a call is due and the auction is running. Shouts, verdicts,
-  corrections and breaks never count.
-- The clock never turns a right call into a slip, or has a burst marked twice.
-- A record with no slow calls is planned by its percentages of slips.
-- With "No prompts" off, or at Learner, an auction has all of its prompts.
-- The same call, made in the same time, is marked and recorded alike with "No prompts" on or off.
+- If there are slow calls, "Where you slip" names every moment with the highest percentage of them.
+- Older records still open. One from before each pace had its own is the start of all three, and
+  calls from before the clock are untimed. A tab that still has the page from before the clock keeps
+  every call when it saves, but drops their times.
 
 ## What's proved
 
-The proofs are about the rules: what a shout does, how a call is marked, and what should be shown or
-saved. That the page hands them what you typed and the true time, and then shows, waits and saves as
-they say, is only tested. They hold for every input, short of a price so large that it overflows.
-The claims are in site/src/rules, and the last item's are in site/src/app.stet.
+The proofs are about the rules, and not about what the page draws. They hold for every input, short
+of a price so large that it overflows. Their claims are in site/src/rules, and the last item's are
+in site/src/app.stet.
 
-- The standing price is the opening bid plus what each accepted bid added, in whole dollars, and
-  it's held by whoever made the last accepted bid. A bid is accepted just when the rules above say,
-  and at its own amount.
-- A rejected bid never changes the price, its holder or the step, and it's ruled out for the true
-  reason. The price never falls, and never rises without changing hands. A shout that's repeated
-  straight away changes nothing, so taking the two for one can't cause a slip.
-- No shout of an auction is lost, added or moved. They come one at a time, and no call is marked
-  until its burst's last is out. A burst that's restarted begins with its first.
-- A call is clean just when its price, holder and next bid are all right, and any other is a slip.
-  A slip is charged to just one of the three, and never to the step if the right step was added. No
-  burst is marked twice, and the counts of clean calls and slips are exact.
-- After any slip, the board has the true position until the next call is marked. Following the next
-  burst's shouts from there gives the right answer for that call.
-- An auction goes without prompts just when that was asked for at Saturday or Hot market, and stays
-  as it started. Its board is then blank, except after a slip, and from the briefing or a break
-  until the next shout. With prompts every slip gets a correction, and without them none does.
-- The same price, holder and next bid, sent in the same time, are marked alike and give the same
-  result to record, with prompts or without.
-- A burst is found to have a change of step, a rejected bid or a crossing just when it had one.
-- A slip that's in the old step, or is charged to the step and added the old one, is put down to a
-  change of step. Any other call is put down to a moment that its burst had, and to plain bidding
-  only if it had none. No call is put down to a moment that hasn't yet come up.
-- A burst counts as heard twice just when it went back to its start after a shout had come out. Its
-  call is marked like any other, but has no result to record. Every other marked call has one, with
-  its moment and what was lost, even if you gave up.
-- The clock runs only while a call is due, in an auction that started on the clock. It starts as the
-  call falls due, and only a restarted burst gets a fresh one. A call's time is rounded down to a
-  tenth and stops at the limit. It's slow just when it's right and reached the table's "Slow from".
-  Its result has its time, and whether it was slow.
-- An unfinished call is refused until time's up, and is marked if it's sent after that. A right call
-  is clean however late.
-- A call that's added to a pace's record is filed under its moment, which keeps its latest 20 in
-  order. The other moments and paces are left alone. Clearing a pace leaves the other paces alone.
-- A record's counts are exact, and its percentages are the nearest whole ones. Your weakest spots
-  are the kinds with the highest percentage of slips, if that's above 0, and where you hesitate most
-  is found in the same way from the slow calls. A typical time is the middle one of the clean timed
-  calls, or the longer of the two middle ones.
-- Trouble is as the rules above say. With no slow calls it's the percentage of slips, and it's never
-  less than that.
-- The plan for an auction has twelve bursts, with at least two of each kind. The other four go one
-  at a time to the kind with the highest trouble plus one, divided by the extra bursts that it would
-  then have. So a kind with more trouble never gets fewer, and equal troubles give three each. The
-  worst kind gets more than another if its trouble is at least twice the other's plus two. Your only
-  weak spot gets six, from a trouble of 5 up, which is one slip or two slow calls in 20.
-- An auction that's composed from a plan has as many bursts as the plan. That it has the plan's
-  number of each kind, with one moment at most to a burst, is checked each time: a draft that fails
-  is thrown away. The hundredth draft would be used even if it failed.
-- The page only sends a record the result of a marked call, at its auction's pace. It only clears
-  one after a yes in a dialog. It writes to storage only for those two, and when you choose a pace
-  or turn the clock, "No prompts" or Voices on or off. It only asks for an auction with a plan that
-  was made as above, from that pace's record. These rest on Stet's model of a page, which is
-  experimental.
+- Bids are accepted or rejected as the rules say, for the true reason, and the price and its holder
+  follow exactly from the accepted ones.
+- Every shout comes out in order before its burst's call is marked, and no burst is marked twice.
+- A call is clean just when all three parts are right. A slip is charged to one of them, and each
+  call is put down to the moment that the rules say, which has always come up already.
+- The board is blank just when the rules say. After a slip it has the true position, and following
+  the next burst from there gives the right call.
+- A slip gets a correction just when there are prompts, which change no mark and nothing recorded.
+- A marked call has a result to record just when its burst wasn't heard twice.
+- The clock runs only while a timed call is due. Times, slow calls and time's up follow the table,
+  and a right call is clean however late.
+- A record keeps each moment's latest 20 calls, and leaves the other paces alone. Its counts,
+  percentages, trouble, typical times and weakest and slowest moments are right.
+- The plan for an auction shares its twelve bursts as the rules say, so more trouble never gets
+  fewer. That the composed auction follows the plan is checked each time: a draft that doesn't is
+  thrown away, unless it's the hundredth.
+- The page records only marked calls, at their auction's pace, and clears a record only after a yes.
+  It saves nothing else but your settings, and plans each auction from its own pace's record. This
+  rests on Stet's model of a page, which is experimental.
 
 ## What's only tested
 
-- That the composer finds a good draft long before its hundredth. At least a quarter pass, for every
-  plan and pace. Also how it spreads the moments, how many shouts a burst has, and that no full
-  price gives a moment away.
-- Reading a typed price, putting a shout or a ruling into words, and explaining a slip. A model
-  listener follows composed auctions at every pace, from the words alone, and makes each mistake
-  that an explanation can blame.
-- What joins the page to the rules: that the auction which is played is composed from the plan, that
-  the call which is marked is the one that was typed, that a break restarts the burst, that a
-  correction waits for you, and that the pace which is cleared is the one in the question.
-- That the page gives the rules the true time and the clock's setting, sends the fields when time's
-  up, and ignores the next second's keys and clicks. Also the score's counts of slow calls and of
-  what was lost, and what's said of hesitating and of an even mix.
-- That the page gives the rules the setting of "No prompts", and then says just "Called.", moves on
-  by itself and keeps the dots alike. Also that after a slip the board is in five short windows, and
-  that the position is put where a screen reader should announce it. Nobody has tried a real one.
-- That a timed auction which is left alone stops after one call with an empty form, at every pace.
-- That a burst's first shout finds the form empty, at every pace and setting, however it began.
-- That each call on a first hearing is saved, and just once. A page test draws every kind of answer
-  and the place of each break, and reads what's saved after each call.
-- That record_book.stet reads and writes the right record, starting from one that the paces shared,
-  that records from before the clock open, and that choosing a pace, a switch or Voices leaves the
-  records alone. A page test presses every control that it finds on ten screens, and sees whether
-  what's saved has changed.
-- All that's drawn, timed or saved, including that the board and the lawn show what they're given,
-  and for long enough. Page tests read the figures and the chart back against an auction that was
-  worked by hand. Another plays two composed auctions from the speech bubbles alone.
-- That the shouts are in view, in four short windows. A phone's keyboard is only stood in for by
-  one of those, and nobody has tried a real phone. Also that the chart's icons don't overlap in
-  four.
-- That the time left is in the window and clear of a learner's shouts, in thirteen windows from 320
-  by 300 up, and by the fields where there's room.
-- That a repeated shout can be seen. A page test shows that it gets a new bubble, and
-  test/bubbles.py that a new bubble is animated on the built site, with or without reduced motion.
-- Voices are tested against a fake. Nobody has listened to them.
+- The page hands the rules what you typed, the true time and your settings, and then shows, waits
+  and saves as they say. That includes playing the auction that was planned, saving each call just
+  once, breaks, the emptied form and all that follows time's up.
+- Typed prices are read rightly, and shouts, explanations, the score and the findings are worded
+  rightly. A model listener follows composed auctions from the words alone.
+- The composer finds a good draft long before its hundredth, spreads the moments out, and lets no
+  full price give one away.
+- Older records open, and the right pace's record is read, written and cleared.
+- The shouts, the board and the time left are in view in short windows, the smallest being 320 by
+  300. The chart's icons don't overlap, and a repeated shout can be seen.
+
+## Limits
+
+- Stet's pages are experimental, and this one has only been tried in Chromium. Nobody has tried a
+  real phone or screen reader, or listened to the voices.
+- A browser that's killed can lose the latest calls.
+- With forced colors, the chosen pace, the picked bidder's box and the marked dots may not show.
+- At 740 by 300, the briefing starts below the window, and a learner's two shouts push the board's
+  figures partly below it.
+- In one trial on the built site, a tab with the page from before the clock couldn't save its call.
 
 ## The code
 
-In site/src, rules/ has the rules, with no vars or views. session.stet runs the auction,
-record_book.stet keeps the records, and saved.stet the choices of pace, clock, prompts and Voices.
-lawn/ draws the scene, rostrum/ takes the calls, and report/ shows how they went.
+In site/src, rules/ has the rules, with no vars or views. session.stet runs the auction, including
+what follows time's up. record_book.stet keeps the records, and saved.stet keeps the settings. lawn/
+draws the scene, rostrum/ takes the calls, and report/ shows how they went. The page tests share
+their steps in trainee.tests, and their auctions in rules/samples.tests.
 
 The page uses Stet's look, icons, dialogs and tabs. It leaves out widgets/shortcuts, whose plain
 letters don't work inside a text field, which is where A to F are needed. It leaves out

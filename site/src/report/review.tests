@@ -2,12 +2,29 @@ import test_tabs { BrowserTab, css, role, wait }
 import ../agent { Agent }
 import ../rules/auction { Script }
 import ../rules/samples { at, says, stepping_script }
-import ../trainee { ScriptedAgent, call, call_after, call_cleanly, rates, shares, take_bids }
+import ../trainee {
+  ScriptedAgent, board, call, call_after, call_cleanly, listen, press_keys, rates, shares, shouts,
+  take_bids,
+}
 
 with test_tabs, Agent = ScriptedAgent { script: stepping_script() }
 
 // The heading of a correction or a review, and the sentence under it.
 fn verdict(tab: BrowserTab) -> List<Text> { tab.texts(css("#verdict h3, #verdict h3 + p")) }
+
+test "README.md's worked burst goes as it says" {
+  tab = take_bids(pace: "Learner")
+  listen(tab)
+  expect board(tab)[..3] == ["$840,000", "Anh", "$5,000"]
+  expect shouts(tab) == ["Bruce Here!", "Carla Can we go in twos? The step is now $2,000"]
+  (keys, said) = each(
+    ("845b847", "Clean call. $845,000 with Bruce."),
+    ("845b850", "You lost the step after a change of step."),
+  )
+  press_keys(tab, keys)
+  tab.press("enter")
+  expect tab.is_visible(said)
+}
 
 test "going back to the old step is put down to the change of step, bursts later" {
   tab = take_bids()
